@@ -1,0 +1,143 @@
+// What a flow is, what a cut is, and why no flow can be greater than any cut. Nothing here runs.
+//
+// A flow is a list of loads, one for each walkway. A cut is a list that says of each place whether
+// it's on the near side, with the stations.
+import ./network { Network }
+
+// What a walkway's load adds to one place.
+pub spec fn share(network: Network, loads: [Int], id: Int, place: Int) -> Int {
+  require loads.size == network.walkways.size, 0 <= id < network.walkways.size
+
+  walkway = network.walkways[id]
+  (if walkway.to == place { loads[id] } else { 0 })
+    - (if walkway.from == place { loads[id] } else { 0 })
+}
+
+// What enters a place, less what leaves it.
+pub spec fn gain(network: Network, loads: [Int], place: Int) -> Int {
+  require loads.size == network.walkways.size
+
+  range_list(0, network.walkways.size).sum(id => share(network, loads, id, place))
+}
+
+pub spec fn fits(network: Network, loads: [Int]) -> Bool {
+  loads.size == network.walkways.size
+    and every id, walkway in network.walkways { 0 <= loads[id] <= walkway.width }
+}
+
+// No walkway carries more than its width, and whatever enters a junction leaves it.
+pub spec fn is_flow(network: Network, loads: [Int]) -> Bool {
+  fits(network, loads) and every place, kind in network.places {
+    if kind == :junction { gain(network, loads, place) == 0 }
+  }
+}
+
+spec fn stadium_gain(network: Network, loads: [Int], place: Int) -> Int {
+  require loads.size == network.walkways.size
+
+  if network.places.get(place) == :stadium { gain(network, loads, place) } else { 0 }
+}
+
+// How many fans get through to the stadium.
+pub spec fn delivered(network: Network, loads: [Int]) -> Int {
+  require loads.size == network.walkways.size
+
+  range_list(0, network.places.size).sum(place => stadium_gain(network, loads, place))
+}
+
+pub spec fn is_cut(network: Network, is_near: [Bool]) -> Bool {
+  is_near.size == network.places.size and every place, kind in network.places {
+    kind == :junction or is_near[place] == (kind == :station)
+  }
+}
+
+pub spec fn leads_out(network: Network, is_near: [Bool], id: Int) -> Bool {
+  require is_near.size == network.places.size, 0 <= id < network.walkways.size
+
+  is_near[network.walkways[id].from] and not is_near[network.walkways[id].to]
+}
+
+pub spec fn leads_back(network: Network, is_near: [Bool], id: Int) -> Bool {
+  require is_near.size == network.places.size, 0 <= id < network.walkways.size
+
+  is_near[network.walkways[id].to] and not is_near[network.walkways[id].from]
+}
+
+// Only a walkway that leads out of the near side counts toward a cut's width.
+pub spec fn counted_width(network: Network, is_near: [Bool], id: Int) -> Int {
+  require is_near.size == network.places.size, 0 <= id < network.walkways.size
+
+  if leads_out(network, is_near, id) { network.walkways[id].width } else { 0 }
+}
+
+pub spec fn cut_width(network: Network, is_near: [Bool]) -> Int {
+  require is_near.size == network.places.size
+
+  range_list(0, network.walkways.size).sum(id => counted_width(network, is_near, id))
+}
+
+// Every walkway out of the near side is full, and every walkway back into it is empty.
+pub spec fn is_tight(network: Network, loads: [Int], is_near: [Bool]) -> Bool {
+  require loads.size == network.walkways.size, is_near.size == network.places.size
+
+  every id, walkway in network.walkways {
+    (if leads_out(network, is_near, id) { loads[id] == walkway.width })
+      and (if leads_back(network, is_near, id) { loads[id] == 0 })
+  }
+}
+
+// What a walkway's load adds to the far side, counting only the first few places.
+spec fn far_share(network: Network, loads: [Int], is_near: [Bool], id: Int, places: Int) -> Int {
+  require loads.size == network.walkways.size, is_near.size == network.places.size
+  require 0 <= id < loads.size
+
+  walkway = network.walkways[id]
+  (if walkway.to < places and not is_near[walkway.to] { loads[id] } else { 0 })
+    - (if walkway.from < places and not is_near[walkway.from] { loads[id] } else { 0 })
+}
+
+// Counting one more place adds what that place gains, if it's on the far side.
+proof fn one_more_place(
+  network: Network,
+  loads: [Int],
+  is_near: [Bool],
+  place: Int,
+  walkways: Int,
+) {
+  require fits(network, loads), is_cut(network, is_near)
+  require 0 <= place < is_near.size, 0 <= walkways <= loads.size
+
+  spec ids = range_list(0, walkways)
+  claim ids.sum(id => far_share(network, loads, is_near, id, place + 1))
+    == ids.sum(id => far_share(network, loads, is_near, id, place))
+      + (if is_near[place] { 0 } else { ids.sum(id => share(network, loads, id, place)) })
+
+  if walkways > 0 { one_more_place(network, loads, is_near, place, walkways - 1) }
+}
+
+// Junctions gain nothing, so the stadium gains all that the far side does.
+proof fn far_side_gains(network: Network, loads: [Int], is_near: [Bool], places: Int) {
+  require is_flow(network, loads), is_cut(network, is_near), 0 <= places <= is_near.size
+  claim range_list(0, places).sum(place => stadium_gain(network, loads, place))
+    == range_list(0, loads.size).sum(id => far_share(network, loads, is_near, id, places))
+
+  if places > 0 {
+    far_side_gains(network, loads, is_near, places - 1)
+    one_more_place(network, loads, is_near, places - 1, loads.size)
+  }
+}
+
+pub proof fn no_flow_exceeds_a_cut(network: Network, loads: [Int], is_near: [Bool]) {
+  require is_flow(network, loads), is_cut(network, is_near)
+  claim delivered(network, loads) <= cut_width(network, is_near)
+  claim if is_tight(network, loads, is_near) {
+    delivered(network, loads) == cut_width(network, is_near)
+  }
+
+  far_side_gains(network, loads, is_near, is_near.size)
+  sum_le(
+    range_list(0, network.walkways.size),
+    id => far_share(network, loads, is_near, id, is_near.size),
+    id => counted_width(network, is_near, id),
+  )
+}
