@@ -1,0 +1,137 @@
+// Where each of the fans is, from one beat to the next. The rules here hold however the crowd is
+// directed, which is the job of stewards.stet.
+import ./network { Network }
+
+pub const fan_count = 80_000
+
+// Fans are numbered in the order that they get off the trains.
+pub type Fan = Size
+
+// The fans who stepped onto a walkway in the same beat, and walk along it side by side.
+pub type Row = List<Fan>
+
+// Each place has a queue, and the stadium's is the fans who are inside. Each walkway has a row for
+// every beat that it takes to walk, and the first is the next to step off. `origins` has the
+// station of each fan who has come to town.
+pub type Crowd {
+  pub readonly network: Network,
+  pub readonly queues: List<List<Fan>>,
+  pub readonly walking: List<List<Row>>,
+  pub readonly origins: List<Size> = [],
+}
+  claim @queues.size == @network.places.size and @walking.size == @network.walkways.size
+  claim every rows in @walking { rows.size > 0 }
+  // No walkway ever has more fans abreast than its width.
+  claim every id, rows in @walking {
+    every row in rows { row.size <= @network.walkways[id].width }
+  }
+  // As many fans are in town as have got off the trains.
+  claim headcount(@queues) + @walking.sum(rows => headcount(rows)) == @origins.size
+  claim @origins.size <= fan_count
+
+spec fn headcount(groups: [List<Fan>]) -> Int { groups.sum(group => group.size) }
+
+// `lengths` says how many beats each walkway takes.
+pub fn Crowd.new(take network: Network, lengths: [Size]) -> Crowd {
+  require lengths.size == network.walkways.size, lengths.all(length => length > 0)
+
+  queues = List.filled(network.places.size, List<Fan>())
+  Crowd { network, queues, walking: lengths.map(length => List.filled(length, List<Fan>())) }
+}
+
+pub fn Crowd.on_trains(self) -> Int { fan_count - @origins.size }
+
+// Lets one fan off a train, if any are left.
+pub fn Crowd.alight(edit self, station: Size) {
+  require @network.places.get(station) == :station
+
+  if @origins.size == fan_count { return }
+  @queues[station].push(@origins.size)
+  @origins.push(station)
+}
+
+// What one walkway did to a place's queue in a beat: who stepped off it there, less who stepped on.
+spec fn exchange(before: Crowd, after: Crowd, id: Int, place: Int) -> Int {
+  require 0 <= id < before.walking.size, id < after.walking.size
+
+  (walkway, rows) = (before.network.walkways[id], after.walking[id])
+  (if walkway.to == place { before.walking[id][0].size } else { 0 })
+    - (if walkway.from == place { rows[rows.size - 1].size } else { 0 })
+}
+
+// Everyone takes a step. `wanted` says how many fans each walkway should admit.
+pub fn Crowd.beat(edit self, wanted: [Size]) {
+  require wanted.size == @walking.size
+  claim @network == old @network and @origins == old @origins
+
+  // Every fan who enters a place either leaves it or waits there.
+  claim every place, queue in @queues {
+    queue.size
+      == (old @queues)[place].size
+        + range_list(0, wanted.size).sum(id => exchange(old self, self, id, place))
+  }
+
+  // Every row moves up by one, with the same fans in it.
+  claim every id, rows in @walking { has_moved_up((old @walking)[id], rows) }
+
+  for done, count in wanted {
+    invariant @network == old @network and @origins == old @origins
+    invariant every id in 0..done { has_moved_up((old @walking)[id], @walking[id]) }
+    invariant every id in done..wanted.size { @walking[id] == (old @walking)[id] }
+    invariant every place, queue in @queues {
+      queue.size
+        == (old @queues)[place].size
+          + range_list(0, done).sum(id => exchange(old self, self, id, place))
+    }
+
+    spec before = self
+    @advance(done, count)
+    prove every place in 0..@queues.size {
+      range_list(0, done).sum(id => exchange(old self, self, id, place))
+        == range_list(0, done).sum(id => exchange(old self, before, id, place))
+    }
+  }
+}
+
+spec fn has_moved_up(before: [Row], after: [Row]) -> Bool {
+  after.size == before.size and every k in 1..before.size { after[k - 1] == before[k] }
+}
+
+fn Crowd.advance(edit self, id: Size, wanted: Size) {
+  proved require id < @walking.size
+  claim @network == old @network and @origins == old @origins
+  claim has_moved_up((old @walking)[id], @walking[id])
+  claim every other, rows in @walking { other == id or rows == (old @walking)[other] }
+  claim every place, queue in @queues {
+    queue.size == (old @queues)[place].size + exchange(old self, self, id, place)
+  }
+
+  walkway = @network.walkways[id]
+  admitted = min(min(wanted, walkway.width), @queues[walkway.from].size)
+  @walking[id].push(@queues[walkway.from][..admitted])
+  @queues[walkway.from].remove_range(0, admitted)
+  @queues[walkway.to].append(@walking[id].remove(0))
+}
+
+// Takes on new widths. Those who were in a lane that has gone go back to wait where it began.
+pub fn Crowd.adapt_to(edit self, take network: Network) {
+  require network.places.size == @queues.size, network.walkways.size == @walking.size
+  claim @network == network and @origins == old @origins
+
+  for id, walkway in network.walkways {
+    turn_back(edit @walking[id], walkway.width, edit @queues[walkway.from])
+  }
+
+  @network = network
+}
+
+fn turn_back(edit rows: List<Row>, width: Size, edit queue: List<Fan>) {
+  claim rows.size == old rows.size and every row in rows { row.size <= width }
+  claim headcount(rows) + queue.size == headcount(old rows) + old queue.size
+
+  for k in 0..rows.size {
+    if rows[k].size <= width { continue }
+    queue.extend(rows[k][width..])
+    rows[k].truncate(width)
+  }
+}

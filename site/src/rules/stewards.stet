@@ -1,0 +1,111 @@
+// Directs the crowd. The greatest flow gets its share of each queue first. Anyone who's left over
+// presses on wherever there's room, so the jams build up just behind the cut.
+import graph
+import ./crowd { Crowd }
+import ./flow { Flow }
+import ./network { max_width }
+
+// Trains keep this many fans waiting at each station.
+const station_room = 520
+
+// Trains empty this much faster than the greatest flow, so they're never the narrowest place.
+const spare_doors = 20
+
+// Nobody presses on toward a junction that has this many waiting.
+const junction_room = 260
+
+// A walkway that the flow doesn't use counts as this much longer, so it's a last resort.
+const detour = 100_000
+
+// `share` is the walkway's load in the greatest flow.
+data Sign { walkway: Size, share: Int }
+
+// The signs are in order, from the shortest way to the stadium to the longest. So the first fan in
+// a queue always gets nearer, and the last few can't walk in circles.
+pub type Stewards { signs: List<Sign>, is_dead_end: List<Bool>, doors: Int }
+
+pub fn Stewards.new(flow: Flow, lengths: [Size]) -> Stewards {
+  costs =
+    List.filled_by(lengths.size, id => lengths[id] + if flow.loads[id] > 0 { 0 } else { detour })
+  distances = distances_to_stadium(flow, costs)
+  var ranked = List<(Int, Sign)>()
+  for id, walkway in flow.network.walkways {
+    (some(behind), some(ahead)) = (distances[walkway.from], distances[walkway.to]) else continue
+
+    // A flow may have a loop that never gets to the stadium, and nobody should be sent round it.
+    share = if ahead < detour { flow.loads[id] } else { 0 }
+    if walkway.width > 0 and behind > 0 and (share > 0 or ahead < behind) {
+      ranked.push((costs[id] + ahead, Sign { walkway: id, share }))
+    }
+  }
+
+  ranked.sort_by(entry => entry.0)
+  Stewards {
+    signs: ranked.map(entry => entry.1),
+    is_dead_end: distances.map(it => it is none),
+    doors: flow.total + spare_doors,
+  }
+}
+
+fn distances_to_stadium(flow: Flow, costs: [Int]) -> List<Int?> {
+  places = flow.network.places
+  var backward = List<(Int, Int)>(), open_costs = List<u32>()
+  for id, walkway in flow.network.walkways {
+    if walkway.width == 0 { continue }
+    backward.push((walkway.to, walkway.from))
+    open_costs.push(u32(costs[id]))
+  }
+
+  ways = graph.Network.from_edges(places.size, backward) else panic("a walkway has no end")
+  stadium = places.find(:stadium) else panic("there's no stadium")
+  paths = ways.shortest_paths([stadium], open_costs)
+  List.filled_by(places.size, place => paths.cost(place))
+}
+
+// Runs one beat.
+pub fn Stewards.direct(self, edit crowd: Crowd) {
+  for place in 0..crowd.queues.size {
+    if crowd.network.places[place] != :station { continue }
+    for _ in 0..min(station_room - crowd.queues[place].size, @doors) { crowd.alight(place) }
+  }
+
+  crowd.beat(@share_out(crowd))
+}
+
+// Deals out each queue a lane at a time, so that a short one is shared among its walkways.
+fn Stewards.share_out(self, crowd: Crowd) -> List<Size> {
+  var wanted = List.filled(crowd.walking.size, Size(0))
+  var waiting = crowd.queues.map(queue => queue.size)
+  for is_pressing_on in [false, true] {
+    for _ in 0..max_width {
+      for sign in @signs {
+        walkway = crowd.network.walkways[sign.walkway]
+        limit = if is_pressing_on and has_room(crowd, walkway.to) {
+          walkway.width
+        } else {
+          sign.share
+        }
+
+        if waiting[walkway.from] == 0 or wanted[sign.walkway] >= limit { continue }
+        waiting[walkway.from] -= 1
+        wanted[sign.walkway] += 1
+      }
+    }
+  }
+
+  wanted
+}
+
+fn has_room(crowd: Crowd, place: Size) -> Bool {
+  crowd.network.places[place] == :stadium or crowd.queues[place].size < junction_room
+}
+
+// How many fans are waiting where no walkway leads on to the stadium.
+pub fn Stewards.stranded(self, crowd: Crowd) -> Int {
+  var count = 0
+  for place, queue in crowd.queues {
+    if @is_dead_end[place] { count += queue.size }
+  }
+
+  count
+}
