@@ -1,0 +1,38 @@
+import ./rules/flow { Flow }
+
+fn marked_names(lesson: Lesson) -> List<Text> {
+  town = lesson.town()
+  Flow(town.network).marked.map(id => town.walkway_name(id))
+}
+
+expect Lesson.all.map(lesson => Flow(lesson.town().network).total) == [17, 9, 16, 12, 20]
+
+test "no two of a town's walkways cross" {
+  town = each(Lesson.all).town()
+  open = List.filled_by(town.paths.size, id => id).filter(id => town.network.walkways[id].width > 0)
+  for one in open {
+    expect not open.any(other => town.paths[one].crosses(town.paths[other]))
+  }
+}
+
+test "no bridge is on Riverside's line" {
+  expect marked_names(:riverside) == [
+    "South to Tannery",
+    "Market to Quay",
+    "Fountain to Quay",
+    "Fountain to Wharf",
+    "Mill to Quay",
+    "Chapel to Bandstand",
+  ]
+}
+
+test "the one bridge is all of its town's line" {
+  expect marked_names(:one_bridge) == ["Quay to Statue"]
+}
+
+test "three walkways go the wrong way" {
+  flow = Flow(Lesson.wrong_way.town().network)
+  expect flow.network.walkways.count(
+    it => it.width > 0 and flow.is_near[it.to] and not flow.is_near[it.from]
+  ) == 3
+}
