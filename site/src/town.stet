@@ -7,7 +7,7 @@ pub const stadium_radii = vec2(23, 19)
 pub const plaza_radius = 4.0
 
 // No walkway may be longer than this, or one from a station to the stadium would solve everything.
-pub const reach = 39.0
+pub const reach = 52.0
 
 // A walkway keeps this far from the places that it passes.
 const clearance = 7.0

@@ -1,0 +1,80 @@
+// A town as a student has changed it, and the moves that they may make.
+import shading { Vec2 }
+import ./lessons { Lesson }
+import ./rules/flow { Flow }
+import ./rules/network { Holder }
+import ./town { Town, lane_width, reach }
+
+pub table Refusal | reason: Str {
+  nothing_spare   | "There's no spare width. Take some from another walkway."
+  already_closed  | "That walkway has no width to give."
+  too_wide        | "That walkway is as wide as one can be."
+  crossing        | "Walkways can't cross. Close the one that's in the way first."
+  oncoming        | "A walkway already runs the other way. Close it first."
+  out_of_stadium  | "Nobody wants to leave the stadium."
+  into_station    | "Walkways only lead away from a station."
+  too_far         | "That's too far for one walkway."
+  obstructed      | "Another place is in the way."
+}
+
+// The town keeps the widths that it began with, and the flow's network has them as they are now.
+pub type Puzzle { pub readonly lesson: Lesson, pub readonly town: Town, pub readonly flow: Flow }
+  claim @flow.network.budget == @town.network.budget
+
+pub fn Puzzle.new(lesson: Lesson) -> Puzzle {
+  town = lesson.town()
+  Puzzle { lesson, flow: Flow(town.network), town }
+}
+
+pub fn Puzzle.width_of(self, id: Size) -> Int { @flow.network.walkways[id].width }
+
+pub fn Puzzle.open_walkways(self) -> List<Size> {
+  List.filled_by(@town.paths.size, id => Size(id)).filter(id => @width_of(id) > 0)
+}
+
+pub fn Puzzle.is_solved(self) -> Bool { @flow.total >= @lesson.goal }
+
+// The nearest open walkway, unless its edge is more than `slack` away.
+pub fn Puzzle.walkway_at(self, point: Vec2, slack: F32) -> Size? {
+  id = try @open_walkways().min_by(id => @town.paths[id].distance_to(point))
+  gap = @town.paths[id].distance_to(point) - F32(@width_of(id)) * lane_width / 2
+  if gap <= slack { id } else { none }
+}
+
+// Why a walkway can't be open, if it can't.
+pub fn Puzzle.obstacle_to(self, id: Size) -> Refusal? {
+  wanted = @flow.network.walkways[id]
+  for other, walkway in @flow.network.walkways {
+    if walkway.width == 0 { continue }
+    if walkway.from == wanted.to and walkway.to == wanted.from { return :oncoming }
+    if @town.paths[other].crosses(@town.paths[id]) { return :crossing }
+  }
+
+  none
+}
+
+// Moves one unit of width, and works out the flow again.
+pub fn Puzzle.move(edit self, from: Holder, to: Holder) fails Refusal {
+  claim if fails { identical(self, old self) }
+
+  if from == to { return }
+  if to is :walkway(id) and @obstacle_to(id) is some(obstacle) { fail obstacle }
+  var network = @flow.network
+  if not network.move_width(from, to) {
+    if network.is_full(to) { fail Refusal.too_wide }
+    fail if from == :spare { Refusal.nothing_spare } else { Refusal.already_closed }
+  }
+
+  @flow = Flow(network)
+}
+
+// The walkway that a stroke from one place to another would draw, or widen if it's already there.
+pub fn Puzzle.walkway_to_draw(self, from: Size, to: Size) -> Size fails Refusal {
+  (start, end) = (@town.sites[from], @town.sites[to])
+  if start.kind == :stadium { fail Refusal.out_of_stadium }
+  if end.kind == :station { fail Refusal.into_station }
+  if (end.door_toward(start.at) - start.at).length() > reach { fail Refusal.too_far }
+  id = @town.walkway_between(from, to) else fail Refusal.obstructed
+  if @obstacle_to(id) is some(obstacle) { fail obstacle }
+  id
+}

@@ -1,0 +1,38 @@
+import ./names { place, walkway }
+
+fn draw(edit puzzle: Puzzle, from: Str, to: Str) {
+  puzzle.move(:spare, :walkway(puzzle.walkway_to_draw(place(puzzle, from), place(puzzle, to))))
+}
+
+test "widening a bridge does nothing, and widening a marked walkway does" {
+  var puzzle = Puzzle(:riverside)
+  puzzle.move(:spare, :walkway(walkway(puzzle, "Quay", "Statue")))
+  expect puzzle.flow.total == 17
+  puzzle.move(:spare, :walkway(walkway(puzzle, "Market", "Quay")))
+  expect puzzle.flow.total == 18
+}
+
+test "a second bridge costs one spare, and lets one more through" {
+  var puzzle = Puzzle(:one_bridge)
+  draw(edit puzzle, "Mill", "Chapel")
+  expect (puzzle.flow.total, puzzle.flow.network.spare) == (13, 5)
+}
+
+test "each stroke that can't be drawn has its reason" {
+  var puzzle = Puzzle(:one_bridge), ring = Puzzle(:ring)
+  expect draw(edit puzzle, "Stadium", "Statue") fails Refusal.out_of_stadium
+  expect draw(edit puzzle, "Market", "North") fails Refusal.into_station
+  expect draw(edit puzzle, "North", "Stadium") fails Refusal.too_far
+  expect draw(edit puzzle, "Chapel", "Stadium") fails Refusal.obstructed
+  expect draw(edit puzzle, "Statue", "Quay") fails Refusal.oncoming
+  expect draw(edit puzzle, "Quay", "Statue") fails Refusal.too_wide
+  expect draw(edit ring, "Arcade", "Fountain") fails Refusal.nothing_spare
+}
+
+test "a walkway can be drawn across another only once that's closed" {
+  var puzzle = Puzzle(:riverside)
+  draw(edit puzzle, "Mill", "Statue")
+  expect draw(edit puzzle, "Quay", "Chapel") fails Refusal.crossing
+  puzzle.move(:walkway(walkway(puzzle, "Mill", "Statue")), :spare)
+  draw(edit puzzle, "Quay", "Chapel")
+}
