@@ -1,0 +1,47 @@
+// Fits a town into the window, and converts between the town's paces and the window's pixels.
+import shading { Camera2d, Vec2, vec2 }
+import ./town { Town, stadium_radii }
+
+// The panels cover this many pixels at the top and the bottom. They're taller in a narrow window,
+// where style.css stacks them.
+const wide_panels = vec2(92, 84)
+const narrow_panels = vec2(150, 150)
+const narrow_window = 820.0
+
+// `scale` is pixels for each pace, and `origin` is where the town's (0, 0) is. In a tall window x
+// and y are swapped, so that the crowd streams down the screen.
+pub data Lens { window: Vec2, origin: Vec2, scale: F32, is_tall: Bool }
+
+pub fn Lens.new(town: Town, window: Vec2) -> Lens {
+  (low, high) = bounds(town)
+  panels = if window.x <= narrow_window { narrow_panels } else { wide_panels }
+  room = vec2(window.x, max(window.y - panels.x - panels.y, window.y / 2))
+  is_tall = room.y > room.x
+  fit = room / swapped_if(is_tall, high - low)
+  scale = max(min(fit.x, fit.y), 0.1)
+  middle = vec2(window.x, window.y + panels.x - panels.y) / 2
+  Lens { window, origin: middle - swapped_if(is_tall, low.mix(high, 0.5)) * scale, scale, is_tall }
+}
+
+// The corners of a rectangle that holds every place, with room for its name and its trains.
+fn bounds(town: Town) -> (Vec2, Vec2) {
+  var low = town.stadium() - stadium_radii - 4, high = town.stadium() + stadium_radii + 4
+  for site in town.sites {
+    margin = if site.kind == :station { vec2(14, 13) } else { vec2(7, 7) }
+    (low, high) = (low.min(site.at - margin), high.max(site.at + margin))
+  }
+
+  (low, high)
+}
+
+pub fn swapped_if(is_swapped: Bool, v: Vec2) -> Vec2 {
+  if is_swapped { vec2(v.y, v.x) } else { v }
+}
+
+pub fn Lens.to_window(self, point: Vec2) -> Vec2 { @origin + swapped_if(@is_tall, point) * @scale }
+
+pub fn Lens.to_town(self, pixel: Vec2) -> Vec2 { swapped_if(@is_tall, (pixel - @origin) / @scale) }
+
+pub fn Lens.camera(self) -> Camera2d {
+  Camera2d { top_left: @to_town(Vec2.zero()), size: swapped_if(@is_tall, @window) / @scale }
+}

@@ -1,0 +1,30 @@
+// Steps that the page's tests share. Places are given in the town's own paces.
+import shading { Vec2, vec2 }
+import test_tabs { BrowserTab, TestColor, css, open_blank_tab, wait }
+import ./lens { Lens }
+import ./lessons { Lesson }
+
+pub data Visit { tab: BrowserTab, lens: Lens }
+
+// A GPU that's done in software is slow, so frames are few, and only drawn when a test looks.
+pub fn visit(width: Int = 1000, height: Int = 600) -> Visit {
+  tab = open_blank_tab()
+  tab.add_gpu()
+  tab.resize(width, height)
+  tab.set_frame_rate(5)
+  tab.set_gpu_drawing(false)
+  tab.visit("/")
+  wait(600ms)
+  Visit { tab, lens: Lens(Lesson.riverside.town(), vec2(F32(width), F32(height))) }
+}
+
+pub fn Visit.look(self) {
+  @tab.set_gpu_drawing(true)
+  wait(400ms)
+  @tab.set_gpu_drawing(false)
+}
+
+pub fn Visit.color(self, x: F32, y: F32) -> TestColor {
+  pixel = @lens.to_window(vec2(x, y))
+  @tab.color_at(css("canvas"), F64(pixel.x), F64(pixel.y))
+}
