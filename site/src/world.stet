@@ -3,6 +3,7 @@ import browser
 import gpu
 import graphics { Frame, RenderPass }
 import shading { exp, transparent }
+import ./draw/contour { Contour }
 import ./draw/film
 import ./draw/ground
 import ./draw/light { Setting }
@@ -14,16 +15,22 @@ import ./puzzle { Puzzle }
 // A town that has no river has one here, far out of sight.
 const no_river = -1000.0
 
-pub type World { pub readonly puzzle: Puzzle, decks: List<Deck>, time: F64 = 0.0 }
+pub type World { pub readonly puzzle: Puzzle, decks: List<Deck>, line: Contour, time: F64 = 0.0 }
 
 pub fn World.new(take puzzle: Puzzle) -> World {
-  var world = World { decks: puzzle.town.paths.map(path => Deck { path }), puzzle }
+  var world = World {
+    decks: puzzle.town.paths.map(path => Deck { path }),
+    line: Contour(puzzle.flow.is_near),
+    puzzle,
+  }
+
   world.ease(1)
   world
 }
 
 pub fn World.step(edit self, seconds: F32) {
   @time += seconds
+  @line.follow(@puzzle.flow.is_near, seconds)
   @ease(1 - exp(-seconds * 7))
 }
 
@@ -48,10 +55,12 @@ pub fn World.draw(self, canvas: HTMLCanvasElement, lens: Lens) {
     river_x: @puzzle.town.river_x else no_river,
   }
 
+  line_map = @line.survey(edit frame, @puzzle, lens)
   scene = frame.render_to_texture(width, height, transparent, (edit pass) => {
     pass.camera = lens.camera()
     pass.fill(pixel => ground.color_at(pixel.position_2d(), setting))
     @draw_network(edit pass, setting)
+    @line.draw(edit pass, line_map, setting)
   })
 
   film.develop(frame, scene, lens)

@@ -14,7 +14,7 @@ pub fn develop(take frame: Frame, scene: Texture, lens: Lens) {
   frame.render_to_screen(black, (edit pass) => pass.fill(pixel => {
     uv = swapped_if(lens.is_tall, pixel.uv)
     vignette = 1.25 - (uv - 0.5).length_squared() * 0.7
-    light = (pixel.sample(scene, uv).rgb() + pixel.sample(glow, uv).rgb() * 0.4) * vignette
+    light = (pixel.sample(scene, uv).rgb() + pixel.sample(glow, uv).rgb() * 0.25) * vignette
     light.map(amount => 1 - exp(-amount))
   }))
 }

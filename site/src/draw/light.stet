@@ -7,7 +7,7 @@ import shading { Quad, Rgb, Rgba, Vec2, abs, rgb, saturate }
 pub data Setting { time: F32, pixel: F32, stadium: Vec2, river_x: F32 }
 
 // The line is the only cold, bright thing in town, so that nothing is mistaken for it.
-pub const line_color = rgb(0.1, 0.85, 1)
+pub const line_color = rgb(0.04, 0.62, 1)
 pub const lamp_color = rgb(1, 0.62, 0.28)
 pub const paving = rgb(0.026, 0.03, 0.052)
 pub const curb = rgb(0.13, 0.145, 0.23)
