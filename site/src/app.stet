@@ -36,7 +36,7 @@ task play {
     last_frame = now
     graphics.resize_to_display(canvas)
     session.resize(vec2(F32(canvas.client_width), F32(canvas.client_height)))
-    world.step(seconds)
+    world.step(seconds, seconds * 20)
     world.draw(canvas, session.framing)
   }
 }

@@ -25,6 +25,30 @@ test "the line crosses the marked walkways, and no bridge" {
   expect not is_line(town.color(84.5, 41.5)) and not is_line(town.color(85.5, 15))
 }
 
+fn is_amber(color: TestColor) -> Bool {
+  color.r > 120 and color.r > color.g and color.g > color.b + 25
+}
+
+fn is_red(color: TestColor) -> Bool { color.r > 120 and color.r > 2 * color.g }
+
+fn is_violet(color: TestColor) -> Bool {
+  color.b > 120 and color.b > color.r + 25 and color.r > color.g + 10
+}
+
+test "fans wear their station's color, and jam only behind the line" {
+  set_time_limit(3m)
+  town = visit()
+  town.look()
+  from_north = town.colors_along((22, 11.8), (34, 10))
+  expect from_north.any(is_amber) and not from_north.any(is_violet)
+  expect town.colors_along((20, 47.7), (32, 53.3)).any(is_red)
+  expect town.colors_along((110, 74.9), (128, 77.1)).any(is_violet)
+
+  // Chapel is behind the line and Tannery is beyond it. These lines miss the fans who walk through.
+  expect town.colors_along((100.5, 10), (103.5, 10)).count(it => it.r > 150) > 6
+  expect not town.colors_along((42.5, 81.5), (45.5, 81.5)).any(is_violet)
+}
+
 test "a browser with no GPU is told so" {
   tab = open_tab("/")
   wait(100ms)

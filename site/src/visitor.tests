@@ -28,3 +28,11 @@ pub fn Visit.color(self, x: F32, y: F32) -> TestColor {
   pixel = @lens.to_window(vec2(x, y))
   @tab.color_at(css("canvas"), F64(pixel.x), F64(pixel.y))
 }
+
+// Twelve colors from along a line, for finding things as small as a fan.
+pub fn Visit.colors_along(self, from: (F32, F32), to: (F32, F32)) -> List<TestColor> {
+  List.filled_by(12, k => {
+    point = vec2(from.0, from.1).mix(vec2(to.0, to.1), F32(k) / 11)
+    @color(point.x, point.y)
+  })
+}

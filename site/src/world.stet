@@ -4,34 +4,60 @@ import gpu
 import graphics { Frame, RenderPass }
 import shading { exp, transparent }
 import ./draw/contour { Contour }
+import ./draw/fans { Fans }
 import ./draw/film
 import ./draw/ground
 import ./draw/light { Setting }
 import ./draw/plazas { Plaza }
 import ./draw/walkways { Deck }
 import ./lens { Lens }
+import ./match_day { MatchDay }
 import ./puzzle { Puzzle }
 
 // A town that has no river has one here, far out of sight.
 const no_river = -1000.0
 
-pub type World { pub readonly puzzle: Puzzle, decks: List<Deck>, line: Contour, time: F64 = 0.0 }
+// A town opens this many beats into the evening, so that there's already a crowd to see.
+const head_start = 1100.0
+
+pub type World {
+  pub readonly puzzle: Puzzle,
+  pub readonly day: MatchDay,
+  fans: Fans,
+  decks: List<Deck>,
+  line: Contour,
+  time: F64 = 0.0,
+}
 
 pub fn World.new(take puzzle: Puzzle) -> World {
   var world = World {
     decks: puzzle.town.paths.map(path => Deck { path }),
+    day: MatchDay(puzzle),
+    fans: Fans(),
     line: Contour(puzzle.flow.is_near),
     puzzle,
   }
 
   world.ease(1)
+  world.move_crowd(head_start, 0)
+
+  // The dots find their places over these last beats.
+  for _ in 0..16 { world.move_crowd(4, 0) }
   world
 }
 
-pub fn World.step(edit self, seconds: F32) {
+pub fn World.step(edit self, seconds: F32, beats: F32) {
   @time += seconds
+  @move_crowd(beats, seconds)
   @line.follow(@puzzle.flow.is_near, seconds)
   @ease(1 - exp(-seconds * 7))
+}
+
+fn World.move_crowd(edit self, beats: F32, seconds: F32) {
+  before = @day.beats
+  @day.pass(beats)
+  if @day.beats != before { @fans.take_cues(@day.crowd) }
+  @fans.follow(@day, @puzzle.town, beats, seconds)
 }
 
 // Moves the picture part of the way toward the puzzle.
@@ -60,6 +86,7 @@ pub fn World.draw(self, canvas: HTMLCanvasElement, lens: Lens) {
     pass.camera = lens.camera()
     pass.fill(pixel => ground.color_at(pixel.position_2d(), setting))
     @draw_network(edit pass, setting)
+    @fans.draw(edit pass, setting)
     @line.draw(edit pass, line_map, setting)
   })
 

@@ -9,8 +9,18 @@ pub data Setting { time: F32, pixel: F32, stadium: Vec2, river_x: F32 }
 // The line is the only cold, bright thing in town, so that nothing is mistaken for it.
 pub const line_color = rgb(0.04, 0.62, 1)
 pub const lamp_color = rgb(1, 0.62, 0.28)
-pub const paving = rgb(0.026, 0.03, 0.052)
+pub const paving = rgb(0.016, 0.018, 0.034)
 pub const curb = rgb(0.13, 0.145, 0.23)
+
+// A town's stations are its first places, so a station's number is also its place's.
+pub fn station_color(station: u32) -> Rgb {
+  match station {
+    0 => rgb(1.3, 0.45, 0.02)
+    1 => rgb(1.3, 0.05, 0.13)
+    2 => rgb(0.36, 0.15, 1.5)
+    else => rgb(0.36, 0.9, 0.04)
+  }
+}
 
 // How much of a pixel a shape covers, given the distance to its edge, which is negative inside it.
 pub fn Setting.inside(self, distance: F32) -> F32 { saturate(0.5 - distance / @pixel) }

@@ -1,0 +1,47 @@
+// One evening's crowd, from the first train until everyone is inside.
+import ./puzzle { Puzzle }
+import ./rules/crowd { Crowd, fan_count }
+import ./rules/stewards { Stewards }
+
+// `partial` is how much of the next beat has gone by, and `arriving` is how many fans got in during
+// the last one.
+pub type MatchDay {
+  pub readonly crowd: Crowd,
+  stewards: Stewards,
+  pub readonly beats: Int = 0,
+  pub readonly partial: F32 = 0,
+  pub readonly arriving: Int = 0,
+}
+
+pub fn MatchDay.new(puzzle: Puzzle) -> MatchDay {
+  lengths = puzzle.town.lengths()
+  MatchDay { crowd: Crowd(puzzle.flow.network, lengths), stewards: Stewards(puzzle.flow, lengths) }
+}
+
+pub fn MatchDay.reroute(edit self, puzzle: Puzzle) {
+  @crowd.adapt_to(puzzle.flow.network)
+  @stewards = Stewards(puzzle.flow, puzzle.town.lengths())
+}
+
+pub fn MatchDay.inside(self) -> Int {
+  @crowd.queues[@crowd.network.places.find(:stadium) else panic("there's no stadium")].size
+}
+
+pub fn MatchDay.is_full(self) -> Bool { @inside() == fan_count }
+
+pub fn MatchDay.stranded(self) -> Int { @stewards.stranded(@crowd) }
+
+// The count of beats stops when the last fan is in.
+pub fn MatchDay.pass(edit self, beats: F32) {
+  @partial += beats
+  while @partial >= 1 {
+    @partial -= 1
+    before = @inside()
+    if not @is_full() {
+      @stewards.direct(edit @crowd)
+      @beats += 1
+    }
+
+    @arriving = @inside() - before
+  }
+}
