@@ -49,6 +49,24 @@ test "fans wear their station's color, and jam only behind the line" {
   expect not town.colors_along((42.5, 81.5), (45.5, 81.5)).any(is_violet)
 }
 
+fn is_grass(color: TestColor) -> Bool {
+  color.g > 90 and color.g > color.r + 30 and color.g > color.b + 30
+}
+
+test "trains stand at the stations, and the stadium fills from the pitch outward" {
+  set_time_limit(3m)
+  town = visit()
+  town.look()
+  expect town.colors_along((2, 44.5), (6, 44.5)).any(is_red)
+  expect town.colors_along((5, 75.5), (9, 75.5)).any(is_violet)
+  expect town.colors_along((157, 42), (171, 42)).count(is_grass) > 7
+
+  // This line runs across the front rows of three blocks, and the next across their back rows.
+  front = town.colors_along((161.3, 56.2), (169.5, 55.6))
+  expect front.any(is_amber) and front.any(is_red) and front.any(is_violet)
+  expect not town.colors_along((160, 61.5), (170, 61)).any(it => is_amber(it) or is_red(it))
+}
+
 test "a browser with no GPU is told so" {
   tab = open_tab("/")
   wait(100ms)

@@ -7,8 +7,10 @@ import ./draw/contour { Contour }
 import ./draw/fans { Fans }
 import ./draw/film
 import ./draw/ground
-import ./draw/light { Setting }
+import ./draw/light { Setting, paint, station_color }
 import ./draw/plazas { Plaza }
+import ./draw/railways { Railway }
+import ./draw/stadium { Stadium }
 import ./draw/walkways { Deck }
 import ./lens { Lens }
 import ./match_day { MatchDay }
@@ -20,6 +22,7 @@ const no_river = -1000.0
 // A town opens this many beats into the evening, so that there's already a crowd to see.
 const head_start = 1100.0
 
+// `time` is in seconds. The trains' `timetable` is in beats, so they stop when the crowd does.
 pub type World {
   pub readonly puzzle: Puzzle,
   pub readonly day: MatchDay,
@@ -27,6 +30,7 @@ pub type World {
   decks: List<Deck>,
   line: Contour,
   time: F64 = 0.0,
+  timetable: F64 = 0.0,
 }
 
 pub fn World.new(take puzzle: Puzzle) -> World {
@@ -48,6 +52,7 @@ pub fn World.new(take puzzle: Puzzle) -> World {
 
 pub fn World.step(edit self, seconds: F32, beats: F32) {
   @time += seconds
+  @timetable = (@timetable + beats) % railways.beats_between_trains
   @move_crowd(beats, seconds)
   @line.follow(@puzzle.flow.is_near, seconds)
   @ease(1 - exp(-seconds * 7))
@@ -86,6 +91,9 @@ pub fn World.draw(self, canvas: HTMLCanvasElement, lens: Lens) {
     pass.camera = lens.camera()
     pass.fill(pixel => ground.color_at(pixel.position_2d(), setting))
     @draw_network(edit pass, setting)
+    @draw_railways(edit pass, setting)
+    paint(edit pass, gpu.Buffer.of([Stadium { at: setting.stadium }]), setting)
+    paint(edit pass, gpu.Buffer.of(stadium.figures(setting)), setting)
     @fans.draw(edit pass, setting)
     @line.draw(edit pass, line_map, setting)
   })
@@ -94,7 +102,22 @@ pub fn World.draw(self, canvas: HTMLCanvasElement, lens: Lens) {
 }
 
 fn World.draw_network(self, edit pass: RenderPass, setting: Setting) {
-  light.paint(edit pass, gpu.Buffer.of(@decks.filter(deck => deck.is_visible())), setting)
+  paint(edit pass, gpu.Buffer.of(@decks.filter(deck => deck.is_visible())), setting)
   sites = @puzzle.town.sites.filter(site => site.kind != :stadium)
-  light.paint(edit pass, gpu.Buffer.of(sites.map(site => Plaza { at: site.at })), setting)
+  paint(edit pass, gpu.Buffer.of(sites.map(site => Plaza { at: site.at })), setting)
+}
+
+fn World.draw_railways(self, edit pass: RenderPass, setting: Setting) {
+  var lines = List<Railway>()
+  for place, site in @puzzle.town.sites {
+    if site.kind != :station { continue }
+    lines.push(Railway {
+      at: railways.beside(site.at, setting.stadium),
+      color: station_color(u32(place)),
+      beats: F32(@timetable),
+      lights: if @day.crowd.on_trains() > 0 { 1 } else { 0 },
+    })
+  }
+
+  paint(edit pass, gpu.Buffer.of(lines), setting)
 }

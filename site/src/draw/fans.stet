@@ -4,7 +4,8 @@ import gpu
 import graphics { RenderPass }
 import math { tau }
 import shading {
-  Quad, Rgba, Vec2, clamp, cos, direction, exp, mix, random, sin, smoothstep, sqrt, vec2, white,
+  Quad, Rgba, Vec2, clamp, cos, direction, exp, fract, mix, random, sin, smoothstep, sqrt, vec2,
+  white,
 }
 import ../geometry { Segment }
 import ../match_day { MatchDay }
@@ -12,6 +13,7 @@ import ../rules/crowd { Crowd, fan_count }
 import ../town { Town, lane_width, stadium_radii, stride }
 import ./cues { Cue }
 import ./light { Setting, station_color }
+import ./railways
 import ./stands
 
 // `quirk` is two random numbers from 0 to 1, and `seated` goes from 0 to 1 as the fan sits down.
@@ -85,7 +87,7 @@ fn Dot.walk(edit self, track: Track, cue: Cue, tick: Tick) {
 // A queue is a slow whirlpool. Fans join it at the rim, and leave from the middle.
 fn Dot.mill_about(edit self, place: Vec2, cue: Cue, tick: Tick) {
   if not @is_in_town {
-    @at = place + vec2(shading.sign(place.x - tick.stadium.x) * 6.2, @quirk.y * 13 - 6.5)
+    @at = railways.beside(place, tick.stadium).mix(place, 0.3) + vec2(0, @quirk.y * 13 - 6.5)
   }
 
   radius = sqrt(F32(cue.rank)) * 0.165
@@ -133,7 +135,7 @@ fn Dot.color_at(self, point: Vec2, setting: Setting) -> Rgba {
   wave = smoothstep(0.96, 1, bearing.dot(direction(setting.time * 0.6)))
   flash = smoothstep(0.9999992, 1, cos(setting.time * 0.012 + @quirk.y * tau))
   shirt = station_color(@origin).mix(white, @quirk.x.powi(6) * 0.4)
-  tone = shading.fract(@quirk.x * 37)
+  tone = fract(@quirk.x * 37)
   brightness = mix(0.75 + tone * 0.9, (0.16 + tone * tone * 0.75) * (1 + wave * 1.6), @seated)
   (shirt * brightness + white * flash * @seated * 9).with_alpha(
     setting.inside((point - @at).length() - @radius())
