@@ -3,6 +3,7 @@ import browser
 import gpu
 import graphics { Frame, RenderPass }
 import shading { exp, transparent }
+import ./draw/buildings { Lot }
 import ./draw/contour { Contour }
 import ./draw/fans { Fans }
 import ./draw/film
@@ -27,6 +28,7 @@ pub type World {
   pub readonly puzzle: Puzzle,
   pub readonly day: MatchDay,
   fans: Fans,
+  lots: gpu.Buffer<Lot>,
   decks: List<Deck>,
   line: Contour,
   time: F64 = 0.0,
@@ -38,6 +40,7 @@ pub fn World.new(take puzzle: Puzzle) -> World {
     decks: puzzle.town.paths.map(path => Deck { path }),
     day: MatchDay(puzzle),
     fans: Fans(),
+    lots: gpu.Buffer.of(buildings.lots(puzzle.town)),
     line: Contour(puzzle.flow.is_near),
     puzzle,
   }
@@ -90,6 +93,7 @@ pub fn World.draw(self, canvas: HTMLCanvasElement, lens: Lens) {
   scene = frame.render_to_texture(width, height, transparent, (edit pass) => {
     pass.camera = lens.camera()
     pass.fill(pixel => ground.color_at(pixel.position_2d(), setting))
+    paint(edit pass, @lots, setting)
     @draw_network(edit pass, setting)
     @draw_railways(edit pass, setting)
     paint(edit pass, gpu.Buffer.of([Stadium { at: setting.stadium }]), setting)

@@ -16,7 +16,7 @@ import ./light { Setting, line_color }
 // The landscape is smooth, so a few pixels for each pace are enough to map it.
 const map_detail = 1.6
 
-const near_tint = rgb(0.011, 0.0005, 0.002)
+const near_tint = rgb(0.008, 0, 0.006)
 
 // Each place has two heights: x for the line as it is, and y for where it last was. `leap` fades
 // from 1 after the line has moved.

@@ -2,9 +2,19 @@
 import shading { Rgb, Vec2, abs, exp, fract, noise, rgb, sin, smoothstep, vec2 }
 import ./light { Setting, lamp_color }
 
-const street = rgb(0.0075, 0.009, 0.02)
+const street = rgb(0.005, 0.006, 0.015)
+const lawn = rgb(0.003, 0.009, 0.014)
 const water = rgb(0.003, 0.013, 0.042)
 const moonlight = rgb(0.03, 0.07, 0.17)
+
+// The streets make a grid, which is turned a little so that it isn't taken for walkways.
+pub const block_size = vec2(12, 8.6)
+pub const grid_turn = vec2(0.9838, -0.179)
+
+pub fn to_grid(point: Vec2) -> Vec2 { point.rotate(vec2(grid_turn.x, -grid_turn.y)) }
+
+// It's 1 in a park, and 0 among the houses.
+pub fn parkland(point: Vec2) -> F32 { smoothstep(0.62, 0.72, noise(point * 0.045 + 7)) }
 
 // It's negative on the water.
 pub fn river_distance(point: Vec2, river_x: F32) -> F32 {
@@ -14,16 +24,21 @@ pub fn river_distance(point: Vec2, river_x: F32) -> F32 {
 
 pub fn color_at(point: Vec2, setting: Setting) -> Rgb {
   shore = river_distance(point, setting.river_x)
-
-  // The buildings cover most of this, and what's left between them looks like lamplit streets.
-  lamplight = smoothstep(0.35, 1, noise(point * 0.07)) * (0.3 + noise(point * 0.6).powi(3))
-  land = street + lamp_color * lamplight * 0.05
+  land = land_at(point)
   if shore > 4 { return land }
 
   lamp = vec2(shore - 0.7, (fract(point.y / 4) - 0.5) * 4).length()
   land.mix(river_at(point, shore, setting.time), setting.inside(shore))
     + light.curb * setting.stroke(shore, 0.25) * 0.35
     + lamp_color * (setting.inside(lamp - 0.1) * 0.5 + exp(-lamp * 2) * 0.1)
+}
+
+// There's a pool of lamplight at each crossroads.
+fn land_at(point: Vec2) -> Rgb {
+  from_corner = (((to_grid(point) / block_size + 0.5).map(fract) - 0.5) * block_size).abs()
+  lamplight =
+    exp(-from_corner.length() * 1.1) * 0.09 + exp(-min(from_corner.x, from_corner.y) * 2.5) * 0.014
+  (street + lamp_color * lamplight * noise(point * 0.06).powi(2)).mix(lawn, parkland(point))
 }
 
 fn river_at(point: Vec2, shore: F32, time: F32) -> Rgb {

@@ -3,7 +3,7 @@
 import shading { Quad, Rgb, Rgba, Vec2, abs, exp, fract, rgb, sign, smoothstep, vec2 }
 import ./light { Setting, Shape, box_distance, curb, lamp_color, with_shadow }
 
-const half_cutting = vec2(2.7, 12)
+pub const half_cutting = vec2(2.7, 12)
 const half_train = vec2(0.8, 7.2)
 const car_length = 4.8
 pub const beats_between_trains = 240.0
