@@ -3,7 +3,13 @@ import browser
 import gpu
 import graphics
 import shading { vec2 }
+import widgets/tabs
+import widgets/tooltips
+import ./page/clock
+import ./page/labels { Labels }
+import ./page/scoreboard { Scoreboard }
 import ./page/session
+import ./page/toolbar { Toolbar }
 import ./world { World }
 
 // A hidden tab gets no frames, so the gap between two is limited.
@@ -36,20 +42,32 @@ task play {
     last_frame = now
     graphics.resize_to_display(canvas)
     session.resize(vec2(F32(canvas.client_width), F32(canvas.client_height)))
-    world.step(seconds, seconds * 20)
+    world.follow(session.current)
+    world.step(seconds, seconds * clock.pace.beats_a_second)
+    clock.report(world.day)
     world.draw(canvas, session.framing)
   }
 }
 
 view Page() {
   <main class="dark">
+    <Scoreboard/>
+    <tabs.Panel id="towns"><Stage/></tabs.Panel>
+    <Toolbar/>
+    <tooltips.Tooltips/>
+  </main>
+}
+
+view Stage() {
+  <div class="stage">
     <canvas
       role="img"
       aria-label="A town at night, where fans stream along walkways from the stations to a stadium."
       on.mount={@screen = element}
     ></canvas>
+    if @has_gpu == true { <Labels key={session.current.lesson}/> }
     if @has_gpu == false {
       <p class="no-gpu">"This page needs a browser that has WebGPU."</p>
     }
-  </main>
+  </div>
 }

@@ -1,5 +1,5 @@
-import test_tabs { TestColor, open_tab, wait }
-import ./visitor { visit }
+import test_tabs { TestColor, css, open_tab, wait }
+import ./visitor { fans_inside, visit }
 
 with test_tabs
 
@@ -65,6 +65,29 @@ test "trains stand at the stations, and the stadium fills from the pitch outward
   front = town.colors_along((161.3, 56.2), (169.5, 55.6))
   expect front.any(is_amber) and front.any(is_red) and front.any(is_violet)
   expect not town.colors_along((160, 61.5), (170, 61)).any(it => is_amber(it) or is_red(it))
+}
+
+test "the scoreboard adds up the line, and counts the crowd in at that rate" {
+  set_time_limit(3m)
+  tab = visit().tab
+  expect tab.texts(css(".equation > *")).join("") == "4+2+3+3+2+3=17"
+  expect tab.texts(css(".walkway.marked")) == ["3", "3", "3", "2", "2", "4"]
+  expect tab.count(css(".walkway")) == 26
+  expect tab.texts(css(".goal")) == ["Goal 23"]
+  expect tab.texts(css(".budget p")) == ["4 spare + 123 built = 127"]
+  expect tab.texts(css(".arriving")) == ["17 got in"]
+
+  tab.click("Pause")
+  before = fans_inside(tab)
+  wait(1s)
+  expect fans_inside(tab) == before
+  tab.click("Slow")
+  wait(2s)
+  expect fans_inside(tab) == before + 4 * 17
+
+  tab.click("Village")
+  expect tab.texts(css(".equation > *")).join("") == "3+2+4=9"
+  expect tab.texts(css(".walkway")) == ["5/8", "4", "2", "3", "6/7", "3/5", "6/9"]
 }
 
 test "a browser with no GPU is told so" {

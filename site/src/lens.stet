@@ -3,10 +3,10 @@ import shading { Camera2d, Vec2, vec2 }
 import ./town { Town, stadium_radii }
 
 // The panels cover this many pixels at the top and the bottom. They're taller in a narrow window,
-// where style.css stacks them.
+// where their styles stack them.
 const wide_panels = vec2(92, 84)
 const narrow_panels = vec2(150, 150)
-const narrow_window = 820.0
+const narrow_window = 980.0
 
 // `scale` is pixels for each pace, and `origin` is where the town's (0, 0) is. In a tall window x
 // and y are swapped, so that the crowd streams down the screen.

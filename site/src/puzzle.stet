@@ -32,6 +32,11 @@ pub fn Puzzle.open_walkways(self) -> List<Size> {
   List.filled_by(@town.paths.size, id => Size(id)).filter(id => @width_of(id) > 0)
 }
 
+// The marked walkways, from the top of the town to the bottom.
+pub fn Puzzle.marked_in_order(self) -> List<Size> {
+  @flow.marked.sorted_by(id => @town.paths[id].middle().y)
+}
+
 pub fn Puzzle.is_solved(self) -> Bool { @flow.total >= @lesson.goal }
 
 // The nearest open walkway, unless its edge is more than `slack` away.

@@ -36,3 +36,7 @@ pub fn Visit.colors_along(self, from: (F32, F32), to: (F32, F32)) -> List<TestCo
     @color(point.x, point.y)
   })
 }
+
+pub fn fans_inside(tab: BrowserTab) -> Int {
+  tab.texts(css(".attendance strong"))[0].replace(",", "").to_int() else panic("that's no number")
+}

@@ -53,6 +53,16 @@ pub fn World.new(take puzzle: Puzzle) -> World {
   world
 }
 
+pub fn World.follow(edit self, puzzle: Puzzle) {
+  if puzzle.lesson != @puzzle.lesson {
+    self = World(puzzle)
+  } else if puzzle.flow.network != @puzzle.flow.network {
+    @puzzle = puzzle
+    @day.reroute(puzzle)
+    @fans.take_cues(@day.crowd)
+  }
+}
+
 pub fn World.step(edit self, seconds: F32, beats: F32) {
   @time += seconds
   @timetable = (@timetable + beats) % railways.beats_between_trains

@@ -1,0 +1,25 @@
+// How fast the beats go by, and how far the evening has got.
+import ../match_day { MatchDay }
+
+pub table Pace | label: Str | beats_a_second: F32 {
+  paused       | "Pause"    | 0
+  slow         | "Slow"     | 2
+  steady       | "Steady"   | 20
+  fast         | "Fast"     | 160
+}
+
+pub data Tally { inside: Int = 0, arriving: Int = 0, stranded: Int = 0, beats: Int = 0 }
+
+pub var pace = Pace.steady
+pub var tally = Tally {}
+
+pub fn set_pace(chosen: Pace) { @pace = chosen }
+
+pub fn report(day: MatchDay) {
+  @tally = Tally {
+    inside: day.inside(),
+    arriving: day.arriving,
+    stranded: day.stranded(),
+    beats: day.beats,
+  }
+}

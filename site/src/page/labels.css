@@ -1,0 +1,14 @@
+.labels { position: absolute; inset: 0; pointer-events: none; font-size: 13px; }
+.labels.small { font-size: 10px; }
+.labels > * { position: absolute; translate: -50% -50%; white-space: nowrap; font: inherit; line-height: 1; }
+
+.walkway { padding: 0.25em 0.5em; border: 1px solid #3b4266; border-radius: 1em; background: #0b0d1ce6; color: #f1f3ff; font-weight: 650; }
+.walkway small { color: #a5accf; font-size: 0.9em; font-weight: 400; }
+.walkway.full { border-color: #9aa3d4; }
+.walkway.marked { width: 1.7em; padding: 0.35em 0; border: 0; background: var(--line); color: #03141d; font-size: 1.25em; font-weight: 800; text-align: center; box-shadow: 0 0 0 2px #03141d, 0 0 14px 3px #35c9ff; }
+
+.place { color: #a5accf; font-size: 0.8em; letter-spacing: 0.08em; text-transform: uppercase; text-shadow: 0 0 3px #000, 0 0 3px #000, 0 0 6px #000, 0 0 6px #000; }
+.place.station { color: #fff; font-weight: 650; }
+
+/* The stadium speaks for itself. */
+.place.stadium:not(:focus-visible) { opacity: 0; }

@@ -1,0 +1,61 @@
+// The panel along the top: the towns to choose from, the line's sum, and the crowd so far.
+import widgets/tabs
+import ../lessons { Lesson }
+import ../rules/crowd { fan_count }
+import ./clock
+import ./session
+
+pub view Scoreboard() {
+  <header>
+    <div class="towns">
+      <h1>"The Narrowest Place"</h1>
+      <tabs.Tabs
+        id="towns"
+        aria-label="Towns"
+        items={Lesson.all}
+        selected={session.current.lesson}
+        on.select={session.open(value)}
+      >
+        view label(lesson) { {lesson.title} }
+      </tabs.Tabs>
+    </div>
+    <Sum/>
+    <Attendance/>
+  </header>
+}
+
+view Sum() {
+  puzzle = session.current
+
+  <div class="sum">
+    <p class="equation">
+      for k, id in puzzle.marked_in_order() key id {
+        if k > 0 { <span>"+"</span> }
+        <b>"{puzzle.width_of(id)}"</b>
+      }
+      if not puzzle.flow.marked.is_empty() { <span>"="</span> }
+      <strong key={puzzle.flow.total}>"{puzzle.flow.total}"</strong>
+    </p>
+    <p class="caption">
+      "width on the line = most fans a beat"
+      <span class="goal" class.met={puzzle.is_solved()}>
+        "Goal {puzzle.lesson.goal}"
+        if puzzle.is_solved() { " met" }
+      </span>
+    </p>
+  </div>
+}
+
+view Attendance() {
+  tally = clock.tally
+
+  <div class="attendance">
+    <p><strong>{tally.inside.with_commas()}</strong>" of {fan_count.with_commas()} inside"</p>
+    <progress aria-label="Fans inside" max={fan_count} value={tally.inside}></progress>
+    <p class="caption">
+      if tally.stranded > 0 { <em>"{tally.stranded.with_commas()} cut off · "</em> }
+      <span class="arriving">"{tally.arriving} got in"</span>
+      " on beat {tally.beats.with_commas()}"
+    </p>
+  </div>
+}

@@ -1,0 +1,17 @@
+footer { position: fixed; inset: auto 0 0; display: grid; grid-template-columns: auto 1fr auto; gap: 6px 24px; align-items: center; padding: 30px 22px 14px; background: linear-gradient(transparent, #070813f2 50%); pointer-events: none; }
+p { margin: 0; }
+
+.budget { min-width: 180px; color: var(--dim); font-size: 13px; }
+.budget b { color: var(--gold); }
+.planks { display: flex; gap: 4px; align-items: center; height: 26px; }
+.planks i { width: 8px; height: 22px; border-radius: 3px; background: var(--gold); box-shadow: 0 0 10px #ffb83080; }
+
+.remark { justify-self: center; max-width: 640px; color: #e9ecff; font-size: 15px; line-height: 1.35; text-align: center; text-wrap: balance; }
+.buttons { display: flex; gap: 6px; align-items: center; justify-content: center; pointer-events: auto; }
+
+@media (max-width: 980px) {
+  footer { grid-template-columns: minmax(0, 1fr); padding: 20px 8px 8px; }
+  .remark { order: -1; font-size: 13px; }
+  .budget { display: flex; gap: 10px; align-items: center; justify-content: center; }
+  .buttons { gap: 2px; }
+}

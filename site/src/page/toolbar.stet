@@ -1,0 +1,51 @@
+// The panel along the bottom: the spare width, a remark on the last move, and the buttons.
+import icons { Icon }
+import ./clock { Pace }
+import ./session
+
+pub view Toolbar() {
+  <footer>
+    <Budget/>
+    <p class="remark" role="status">{session.remark}</p>
+    <div class="buttons">
+      <PaceButtons/>
+    </div>
+  </footer>
+}
+
+// A larger pile is only counted.
+const most_planks_shown = 14
+
+view Budget() {
+  network = session.current.flow.network
+  built = network.walkways.sum(walkway => walkway.width)
+
+  <div class="budget">
+    <div class="planks">
+      for _ in 0..min(network.spare, most_planks_shown) { <i></i> }
+      if network.spare == 0 { "Nothing to spare" }
+    </div>
+    <p><b>"{network.spare} spare"</b>" + {built} built = {network.budget}"</p>
+  </div>
+}
+
+view PaceButtons() {
+  <div class="segmented" role="group" aria-label="Pace">
+    for pace in Pace.all {
+      <button
+        class="icon"
+        aria-label={pace.label}
+        data-tip={pace.label}
+        aria-pressed={pace == clock.pace}
+        on.click={clock.set_pace(pace)}
+      >
+        match pace {
+          :paused => <Icon name={icons.pause}/>
+          :slow => <Icon name={icons.snail}/>
+          :steady => <Icon name={icons.play}/>
+          :fast => <Icon name={icons.fast_forward}/>
+        }
+      </button>
+    }
+  </div>
+}
