@@ -1,0 +1,45 @@
+// Says what a move did to the flow, and why.
+import ./puzzle { Puzzle }
+import ./rules/network { Holder }
+
+pub fn describe(before: Puzzle, after: Puzzle, from: Holder, to: Holder) -> Text {
+  rate = "{after.flow.total} a beat"
+  if after.is_solved() and not before.is_solved() {
+    return "That's the goal: {rate}, on the same budget!"
+  }
+
+  if after.flow.total == 0 {
+    return "There's no way through to the stadium, so everyone waits."
+  }
+
+  if after.flow.total < before.flow.total {
+    return "Down to {rate}. That width was needed where it was."
+  }
+
+  if after.flow.total == before.flow.total {
+    return "Still {rate}. {why_no_gain(before, from, to)}"
+  }
+
+  if after.flow.is_near == before.flow.is_near {
+    "Up to {rate}. The line stays where it is, since nowhere else is narrower."
+  } else {
+    "Up to {rate}, and the line has leapt to another narrow place."
+  }
+}
+
+fn why_no_gain(before: Puzzle, from: Holder, to: Holder) -> Text {
+  :walkway(id) = to else return "The crowd can do without that width, and now it's spare."
+  if not leads_out(before, to) {
+    "{before.town.walkway_name(id)} wasn't what held the crowd back, so width there doesn't help yet."
+  } else if leads_out(before, from) {
+    "Moving width along the line doesn't change its sum."
+  } else {
+    "Another set of walkways is just as narrow, and the line has leapt to it."
+  }
+}
+
+fn leads_out(puzzle: Puzzle, holder: Holder) -> Bool {
+  :walkway(id) = holder else return false
+  walkway = puzzle.flow.network.walkways[id]
+  puzzle.flow.is_near[walkway.from] and not puzzle.flow.is_near[walkway.to]
+}

@@ -1,0 +1,46 @@
+// Turns presses and drags into moves. Dragging from a walkway carries a unit of its width, and
+// dragging from a place draws.
+import shading { Vec2 }
+import ./puzzle { Puzzle, Refusal }
+import ./rules/network { Holder }
+
+// A pointer that's this many paces from a walkway's edge is still on it.
+const slack = 3.0
+
+pub type Target = ground | place(Size) | holder(Holder)
+
+pub fn target_at(puzzle: Puzzle, point: Vec2) -> Target {
+  if puzzle.town.place_at(point) is some(place) { return :place(place) }
+  if puzzle.walkway_at(point, slack) is some(id) { :holder(:walkway(id)) } else { :ground }
+}
+
+// `over` is what's under the pointer, and `held` is what it took hold of.
+pub data Hand { at: Vec2 = Vec2.zero(), over: Target = :ground, held: Target = :ground }
+
+pub data Move { from: Holder, to: Holder }
+
+pub fn Hand.press(edit self) {
+  if not (@held is :place(_) and @over is :place(_)) { @held = @over }
+}
+
+// A place that's tapped stays in hand, so a walkway can also be drawn by tapping its two ends.
+pub fn Hand.release(edit self, puzzle: Puzzle, is_tap: Bool) -> Move? fails Refusal {
+  if is_tap and @held is :place(_) and @held == @over { return none }
+  match (replace(edit @held, :ground), @over) {
+    (:holder(tapped), _) if is_tap => Move { from: :spare, to: tapped }
+    (:holder(from), :holder(to)) => Move { from, to }
+    (:holder(from), :ground) => Move { from, to: :spare }
+    (:place(start), :place(end)) if start != end => Move {
+      from: :spare,
+      to: :walkway(puzzle.walkway_to_draw(start, end)),
+    }
+    else => none
+  }
+}
+
+// Whether letting go on this place would draw a walkway to it.
+pub fn Hand.can_draw_to(self, puzzle: Puzzle, end: Size) -> Bool {
+  :place(start) = @held else return false
+  _ = puzzle.walkway_to_draw(start, end) catch _ { return false }
+  true
+}

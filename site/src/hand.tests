@@ -1,0 +1,34 @@
+import shading { vec2 }
+import ./names { place, walkway }
+
+fn stroke(edit hand: Hand, puzzle: Puzzle, from: Vec2, to: Vec2) -> Move? {
+  hand.over = target_at(puzzle, from)
+  hand.press()
+  hand.over = target_at(puzzle, to)
+  hand.release(puzzle, from == to)
+}
+
+test "a walkway is widened by a tap, and gives its width to wherever it's dragged" {
+  puzzle = Puzzle(:riverside)
+  bridge: Holder = :walkway(walkway(puzzle, "Quay", "Statue"))
+  lane: Holder = :walkway(walkway(puzzle, "Market", "Quay"))
+  var hand = Hand {}
+  expect stroke(edit hand, puzzle, vec2(53, 39), vec2(53, 39)) == Move { from: :spare, to: lane }
+  expect stroke(edit hand, puzzle, vec2(85, 41), vec2(53, 39)) == Move { from: bridge, to: lane }
+  expect stroke(edit hand, puzzle, vec2(85, 41), vec2(85, 58)) == Move { from: bridge, to: :spare }
+  expect stroke(edit hand, puzzle, vec2(85, 58), vec2(85, 41)) is none
+}
+
+test "a walkway is drawn by a drag between two places, or a tap on each" {
+  puzzle = Puzzle(:riverside)
+  (mill, statue) = (vec2(69, 18), vec2(101, 38))
+  drawn = Move { from: :spare, to: :walkway(walkway(puzzle, "Mill", "Statue")) }
+  var hand = Hand {}
+  expect stroke(edit hand, puzzle, mill, statue) == drawn
+  expect stroke(edit hand, puzzle, mill, mill) is none
+  expect hand.can_draw_to(puzzle, place(puzzle, "Statue"))
+  expect not hand.can_draw_to(puzzle, place(puzzle, "Orchard"))
+  expect stroke(edit hand, puzzle, statue, statue) == drawn
+  expect stroke(edit hand, puzzle, mill, vec2(164, 46)) fails Refusal.too_far
+  expect hand.held == :ground
+}
