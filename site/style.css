@@ -5,3 +5,7 @@
 html, body { height: 100%; overflow: hidden; background: #0d0f1c; }
 .stage, canvas { position: fixed; inset: 0; width: 100%; height: 100%; }
 .no-gpu { position: fixed; inset: 0; display: grid; place-content: center; }
+.stage { touch-action: none; user-select: none; }
+.stage.on-width { cursor: grab; }
+.stage.on-place { cursor: crosshair; }
+.stage.carrying { cursor: grabbing; }

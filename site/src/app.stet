@@ -7,6 +7,7 @@ import widgets/tabs
 import widgets/tooltips
 import ./page/clock
 import ./page/labels { Labels }
+import ./page/pointer
 import ./page/scoreboard { Scoreboard }
 import ./page/session
 import ./page/toolbar { Toolbar }
@@ -59,7 +60,18 @@ view Page() {
 }
 
 view Stage() {
-  <div class="stage">
+  <div
+    class="stage"
+    class.on-width={pointer.student.over is :holder(_)}
+    class.on-place={pointer.student.over is :place(_)}
+    class.carrying={pointer.student.held is :holder(_)}
+    on.pointerdown={pointer.press(event)}
+    on.pointermove={pointer.move(event)}
+    on.pointerup={pointer.lift(event)}
+    on.pointercancel={pointer.cancel(event)}
+    on.pointerleave={pointer.leave()}
+    on.contextmenu.prevent={pointer.narrow(event)}
+  >
     <canvas
       role="img"
       aria-label="A town at night, where fans stream along walkways from the stations to a stadium."

@@ -90,6 +90,31 @@ test "the scoreboard adds up the line, and counts the crowd in at that rate" {
   expect tab.texts(css(".walkway")) == ["5/8", "4", "2", "3", "6/7", "3/5", "6/9"]
 }
 
+test "moving width makes the line leap, and keeps the budget" {
+  set_time_limit(3m)
+  town = visit()
+  for _ in 0..2 { town.drag((53.5, 39), (53.5, 39)) }
+  expect town.equation() == "4+3+6+2+3=18"
+  expect town.remark().starts_with("Still 18 a beat.")
+  expect town.budget() == "2 spare + 125 built = 127"
+  wait(3s)
+  town.look()
+  expect is_line(town.color(110, 46.5)) and not is_line(town.color(53.5, 39))
+
+  town.drag((85, 15), (116, 14.5))
+  expect (town.equation(), town.budget()) == ("5+3+6+2+3=19", "2 spare + 125 built = 127")
+  town.drag((85, 15), (85, 28))
+  expect town.budget() == "3 spare + 124 built = 127"
+  town.tab.click("Undo")
+  expect town.budget() == "2 spare + 125 built = 127"
+
+  town.tab.click("Fast")
+  wait(5s)
+  expect town.tab.texts(css(".arriving")) == ["19 got in"]
+  town.tab.click("Start over")
+  expect town.equation() == "4+2+3+3+2+3=17"
+}
+
 test "a browser with no GPU is told so" {
   tab = open_tab("/")
   wait(100ms)

@@ -40,3 +40,21 @@ pub fn Visit.colors_along(self, from: (F32, F32), to: (F32, F32)) -> List<TestCo
 pub fn fans_inside(tab: BrowserTab) -> Int {
   tab.texts(css(".attendance strong"))[0].replace(",", "").to_int() else panic("that's no number")
 }
+
+pub fn Visit.point(self, x: F32, y: F32) {
+  pixel = @lens.to_window(vec2(x, y))
+  @tab.point_at(css("canvas"), F64(pixel.x), F64(pixel.y))
+}
+
+pub fn Visit.drag(self, from: (F32, F32), to: (F32, F32)) {
+  @point(from.0, from.1)
+  @tab.pointer_down()
+  @point(to.0, to.1)
+  @tab.pointer_up()
+}
+
+pub fn Visit.equation(self) -> Text { @tab.texts(css(".equation > *")).join("") }
+
+pub fn Visit.budget(self) -> Text { @tab.texts(css(".budget p"))[0] }
+
+pub fn Visit.remark(self) -> Text { @tab.texts(css(".remark"))[0] }

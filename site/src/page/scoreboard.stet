@@ -3,7 +3,14 @@ import widgets/tabs
 import ../lessons { Lesson }
 import ../rules/crowd { fan_count }
 import ./clock
+import ./pointer
 import ./session
+
+fn open_town(lesson: Lesson) {
+  pointer.let_go()
+  pointer.leave()
+  session.open(lesson)
+}
 
 pub view Scoreboard() {
   <header>
@@ -14,7 +21,7 @@ pub view Scoreboard() {
         aria-label="Towns"
         items={Lesson.all}
         selected={session.current.lesson}
-        on.select={session.open(value)}
+        on.select={open_town(value)}
       >
         view label(lesson) { {lesson.title} }
       </tabs.Tabs>

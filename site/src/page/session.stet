@@ -1,13 +1,18 @@
 // What the page knows: the puzzle as it stands, and how it's being looked at.
 import shading { Vec2, vec2 }
+import extra/undo
+import ../commentary
 import ../lens { Lens }
 import ../lessons { Lesson, introduction }
-import ../puzzle { Puzzle }
+import ../puzzle { Puzzle, Refusal }
+import ../rules/network { Holder }
 
 pub var current = Puzzle(:riverside)
+pub var history = undo.History<Puzzle>.new()
 
 // The sentence that's shown under the town.
-pub var remark: Text = introduction(:riverside)
+pub data Remark { text: Text, is_refusal: Bool = false }
+pub var remark = Remark { text: introduction(:riverside) }
 
 // The towns that have been left, as they were then.
 var set_aside = Map<Lesson, Puzzle>()
@@ -22,5 +27,29 @@ pub fn resize(size: Vec2) {
 pub fn open(lesson: Lesson) {
   @set_aside[@current.lesson] = @current
   @current = @set_aside.get(lesson) else Puzzle(lesson)
-  @remark = introduction(lesson)
+  @history.clear()
+  tell(introduction(lesson))
+}
+
+pub fn tell(text: Str) { @remark = Remark { text } }
+
+pub fn refuse(refusal: Refusal) { @remark = Remark { text: refusal.reason, is_refusal: true } }
+
+pub fn move(from: Holder, to: Holder) {
+  if from == to { return }
+  before = copy @current
+  @current.move(from, to) catch refusal { return refuse(refusal) }
+  tell(commentary.describe(before, @current, from, to))
+  @history.record(before)
+}
+
+pub fn step_back() {
+  if @history.undo(edit @current) {
+    tell("Undone, and the flow is {@current.flow.total} a beat.")
+  }
+}
+
+pub fn start_over() {
+  @history.change(edit @current, (edit it) => { it = Puzzle(it.lesson) })
+  tell(introduction(@current.lesson))
 }

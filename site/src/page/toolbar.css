@@ -7,6 +7,7 @@ p { margin: 0; }
 .planks i { width: 8px; height: 22px; border-radius: 3px; background: var(--gold); box-shadow: 0 0 10px #ffb83080; }
 
 .remark { justify-self: center; max-width: 640px; color: #e9ecff; font-size: 15px; line-height: 1.35; text-align: center; text-wrap: balance; }
+.remark.refusal { color: #ff9ca7; }
 .buttons { display: flex; gap: 6px; align-items: center; justify-content: center; pointer-events: auto; }
 
 @media (max-width: 980px) {

@@ -6,8 +6,27 @@ import ./session
 pub view Toolbar() {
   <footer>
     <Budget/>
-    <p class="remark" role="status">{session.remark}</p>
+    <p class="remark" class.refusal={session.remark.is_refusal} role="status">
+      {session.remark.text}
+    </p>
     <div class="buttons">
+      <button
+        class="ghost icon"
+        aria-label="Undo"
+        data-tip="Undo"
+        disabled={not session.history.can_undo()}
+        on.click={session.step_back()}
+      >
+        <Icon name={icons.undo_2}/>
+      </button>
+      <button
+        class="ghost icon"
+        aria-label="Start over"
+        data-tip="Start over"
+        on.click={session.start_over()}
+      >
+        <Icon name={icons.refresh_ccw}/>
+      </button>
       <PaceButtons/>
     </div>
   </footer>
@@ -21,7 +40,7 @@ view Budget() {
   built = network.walkways.sum(walkway => walkway.width)
 
   <div class="budget">
-    <div class="planks">
+    <div id="spare-pile" class="planks">
       for _ in 0..min(network.spare, most_planks_shown) { <i></i> }
       if network.spare == 0 { "Nothing to spare" }
     </div>

@@ -1,0 +1,65 @@
+// Passes the mouse or a finger to the hand, and the hand's moves to the session.
+import page
+import shading { vec2 }
+import extra/gestures
+import ../hand { Hand, Target, target_at }
+import ./session
+
+pub var student = Hand {}
+var pointers = gestures.Pointers.new()
+
+pub fn press(event: PointerEvent) {
+  if event.button != 0 { return }
+  @pointers.press(event)
+  point(event)
+  if @pointers.count() == 1 { @student.press() } else { let_go() }
+}
+
+pub fn move(event: PointerEvent) {
+  _ = @pointers.move(event)
+  point(event)
+}
+
+pub fn lift(event: PointerEvent) {
+  if event.button != 0 { return }
+  point(event)
+  release(@pointers.lift(event))
+}
+
+pub fn cancel(event: PointerEvent) {
+  @pointers.cancel(event)
+  let_go()
+}
+
+pub fn leave() { @student.over = :ground }
+
+pub fn let_go() { @student.held = :ground }
+
+// A right click, or on some phones a long press, narrows a walkway.
+pub fn narrow(event: PointerEvent) {
+  point(event)
+  let_go()
+  if @student.over is :holder(from) { session.move(from, :spare) }
+}
+
+fn release(is_tap: Bool) {
+  chosen = @student.release(session.current, is_tap) catch refusal {
+    return session.refuse(refusal)
+  }
+
+  if chosen is some(it) { session.move(it.from, it.to) }
+}
+
+fn point(event: PointerEvent) {
+  @student.at = session.framing.to_town(vec2(F32(event.x), F32(event.y)))
+  @student.over = if is_on_spare_pile(event) {
+    :holder(:spare)
+  } else {
+    target_at(session.current, @student.at)
+  }
+}
+
+fn is_on_spare_pile(event: PointerEvent) -> Bool {
+  pile = page.rect("#spare-pile") else return false
+  0.0 <= event.client_x - pile.x <= pile.width and 0.0 <= event.client_y - pile.y <= pile.height
+}
