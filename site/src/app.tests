@@ -115,6 +115,31 @@ test "moving width makes the line leap, and keeps the budget" {
   expect town.equation() == "4+2+3+3+2+3=17"
 }
 
+test "a stroke shows where it may go, and fans take the walkway that it draws" {
+  set_time_limit(3m)
+  town = visit()
+  town.point(69, 18)
+  town.tab.pointer_down()
+  town.point(103, 74)
+  town.look()
+  expect is_red(town.color(93.48, 58.32))
+  town.tab.pointer_up()
+  expect town.remark() == "That's too far for one walkway."
+
+  town.point(69, 18)
+  town.tab.pointer_down()
+  town.point(101, 38)
+  town.look()
+  expect is_amber(town.color(93, 33))
+  town.tab.pointer_up()
+  expect town.remark().starts_with("Up to 18 a beat")
+  expect town.tab.count(css(".walkway")) == 27
+
+  wait(5s)
+  town.look()
+  expect town.colors_along((75.4, 22), (91.4, 32)).any(it => is_amber(it) or is_red(it))
+}
+
 test "a browser with no GPU is told so" {
   tab = open_tab("/")
   wait(100ms)

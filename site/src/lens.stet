@@ -45,3 +45,9 @@ pub fn Lens.to_town(self, pixel: Vec2) -> Vec2 { swapped_if(@is_tall, (pixel - @
 pub fn Lens.camera(self) -> Camera2d {
   Camera2d { top_left: @to_town(Vec2.zero()), size: swapped_if(@is_tall, @window) / @scale }
 }
+
+// About where the bottom panel shows the spare width.
+pub fn Lens.spare_pile(self) -> Vec2 {
+  if @window.x > narrow_window { return @to_town(vec2(45, @window.y - 45)) }
+  @to_town(vec2(@window.x / 2 - 80, @window.y - 65))
+}

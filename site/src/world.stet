@@ -2,17 +2,19 @@
 import browser
 import gpu
 import graphics { Frame, RenderPass }
-import shading { exp, transparent }
+import shading { Vec2, exp, transparent }
 import ./draw/buildings { Lot }
 import ./draw/contour { Contour }
 import ./draw/fans { Fans }
 import ./draw/film
 import ./draw/ground
 import ./draw/light { Setting, paint, station_color }
+import ./draw/planks { Flight }
 import ./draw/plazas { Plaza }
 import ./draw/railways { Railway }
 import ./draw/stadium { Stadium }
 import ./draw/walkways { Deck }
+import ./hand { Hand }
 import ./lens { Lens }
 import ./match_day { MatchDay }
 import ./puzzle { Puzzle }
@@ -30,7 +32,10 @@ pub type World {
   fans: Fans,
   lots: gpu.Buffer<Lot>,
   decks: List<Deck>,
+  plazas: List<Plaza>,
   line: Contour,
+  hand: Hand = Hand {},
+  flights: List<Flight> = [],
   time: F64 = 0.0,
   timetable: F64 = 0.0,
 }
@@ -38,6 +43,7 @@ pub type World {
 pub fn World.new(take puzzle: Puzzle) -> World {
   var world = World {
     decks: puzzle.town.paths.map(path => Deck { path }),
+    plazas: plazas.all_in(puzzle.town),
     day: MatchDay(puzzle),
     fans: Fans(),
     lots: gpu.Buffer.of(buildings.lots(puzzle.town)),
@@ -53,10 +59,12 @@ pub fn World.new(take puzzle: Puzzle) -> World {
   world
 }
 
-pub fn World.follow(edit self, puzzle: Puzzle) {
+pub fn World.follow(edit self, puzzle: Puzzle, hand: Hand) {
+  @hand = hand
   if puzzle.lesson != @puzzle.lesson {
     self = World(puzzle)
   } else if puzzle.flow.network != @puzzle.flow.network {
+    @flights += planks.flights_between(@puzzle.flow.network, puzzle.flow.network)
     @puzzle = puzzle
     @day.reroute(puzzle)
     @fans.take_cues(@day.crowd)
@@ -68,7 +76,9 @@ pub fn World.step(edit self, seconds: F32, beats: F32) {
   @timetable = (@timetable + beats) % railways.beats_between_trains
   @move_crowd(beats, seconds)
   @line.follow(@puzzle.flow.is_near, seconds)
-  @ease(1 - exp(-seconds * 7))
+  @ease(1 - exp(-seconds * 9))
+  for edit flight in @flights { flight.age += seconds / 0.45 }
+  @flights.retain(flight => flight.age < 2)
 }
 
 fn World.move_crowd(edit self, beats: F32, seconds: F32) {
@@ -80,7 +90,8 @@ fn World.move_crowd(edit self, beats: F32, seconds: F32) {
 
 // Moves the picture part of the way toward the puzzle.
 fn World.ease(edit self, easing: F32) {
-  for id, edit deck in @decks { deck.follow(@puzzle, id, easing) }
+  for id, edit deck in @decks { deck.follow(@puzzle, id, @hand, easing) }
+  for edit plaza in @plazas { plaza.follow(@puzzle, @hand, easing) }
 }
 
 pub fn World.draw(self, canvas: HTMLCanvasElement, lens: Lens) {
@@ -110,6 +121,7 @@ pub fn World.draw(self, canvas: HTMLCanvasElement, lens: Lens) {
     paint(edit pass, gpu.Buffer.of(stadium.figures(setting)), setting)
     @fans.draw(edit pass, setting)
     @line.draw(edit pass, line_map, setting)
+    @draw_planks(edit pass, lens.spare_pile(), setting)
   })
 
   film.develop(frame, scene, lens)
@@ -117,8 +129,7 @@ pub fn World.draw(self, canvas: HTMLCanvasElement, lens: Lens) {
 
 fn World.draw_network(self, edit pass: RenderPass, setting: Setting) {
   paint(edit pass, gpu.Buffer.of(@decks.filter(deck => deck.is_visible())), setting)
-  sites = @puzzle.town.sites.filter(site => site.kind != :stadium)
-  paint(edit pass, gpu.Buffer.of(sites.map(site => Plaza { at: site.at })), setting)
+  paint(edit pass, gpu.Buffer.of(@plazas), setting)
 }
 
 fn World.draw_railways(self, edit pass: RenderPass, setting: Setting) {
@@ -134,4 +145,11 @@ fn World.draw_railways(self, edit pass: RenderPass, setting: Setting) {
   }
 
   paint(edit pass, gpu.Buffer.of(lines), setting)
+}
+
+fn World.draw_planks(self, edit pass: RenderPass, pile: Vec2, setting: Setting) {
+  paint(edit pass, gpu.Buffer.of(@flights.map(flight => flight.plank(@puzzle.town, pile))), setting)
+  if planks.tether(@hand, @puzzle, pile) is some(tether) {
+    paint(edit pass, gpu.Buffer.of([tether]), setting)
+  }
 }

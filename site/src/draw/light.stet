@@ -9,6 +9,8 @@ pub data Setting { time: F32, pixel: F32, stadium: Vec2, river_x: F32 }
 // The line is the only cold, bright thing in town, so that nothing is mistaken for it.
 pub const line_color = rgb(0.04, 0.62, 1)
 pub const lamp_color = rgb(1, 0.62, 0.28)
+pub const gold = rgb(1, 0.62, 0.1)
+pub const warning = rgb(1, 0.04, 0.05)
 pub const paving = rgb(0.016, 0.018, 0.034)
 pub const curb = rgb(0.13, 0.145, 0.23)
 

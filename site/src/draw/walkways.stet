@@ -1,21 +1,26 @@
 // The walkways. Each has a lane for every unit of its width, and arrows that say which way it runs.
 import shading { Quad, Rgb, Rgba, Vec2, abs, exp, fract, mix, saturate, smoothstep }
 import ../geometry { Segment }
+import ../hand { Hand, Target }
 import ../puzzle { Puzzle }
 import ../town { lane_width }
-import ./light { Setting, Shape, curb, line_color, paving, with_shadow }
+import ./light { Setting, Shape, curb, gold, line_color, paving, with_shadow }
 
-// These numbers ease toward what's true of the walkway. `marked` goes from 0 to 1.
-pub data Deck { path: Segment, lanes: F32 = 0, marked: F32 = 0 }
+// These numbers ease toward what's true of the walkway. `marked` and `touched` go from 0 to 1.
+pub data Deck { path: Segment, lanes: F32 = 0, marked: F32 = 0, touched: F32 = 0 }
 
-pub fn Deck.follow(edit self, puzzle: Puzzle, id: Size, easing: F32) {
+pub fn Deck.follow(edit self, puzzle: Puzzle, id: Size, hand: Hand, easing: F32) {
   @lanes = mix(@lanes, F32(puzzle.width_of(id)), easing)
   @marked = mix(@marked, if puzzle.flow.marked.has(id) { 1 } else { 0 }, easing)
+
+  target: Target = :holder(:walkway(id))
+  is_touched = hand.held == target or (hand.over == target and hand.held is not :place(_))
+  @touched = mix(@touched, if is_touched { 1 } else { 0 }, easing)
 }
 
 pub fn Deck.is_visible(self) -> Bool { @lanes > 0.02 }
 
-fn Deck.half_width(self) -> F32 { @lanes * lane_width / 2 + 0.2 }
+fn Deck.half_width(self) -> F32 { @lanes * lane_width / 2 + 0.25 + @touched * 0.3 }
 
 pub Deck is Shape {
   fn quad(self) -> Quad { Quad.stroke(@path.start, @path.end, @half_width() + 2) }
@@ -24,7 +29,8 @@ pub Deck is Shape {
     edge = @path.distance_to(point) - @half_width()
     from_line = (point - @path.middle()).dot(@path.heading())
     rail = curb.mix(line_color * (0.35 + 1.2 * exp(-abs(from_line) * 0.25)), @marked)
-    color = @paving_at(point, setting).mix(rail, setting.stroke(edge + 0.09, 0.18))
+    color = @paving_at(point, setting)
+      .mix(rail.mix(gold * 4, @touched), setting.stroke(edge + 0.09, 0.18))
     with_shadow(color, setting.inside(edge), smoothstep(2, -0.5, edge) * 0.75) * saturate(@lanes)
   }
 }
