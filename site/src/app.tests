@@ -140,6 +140,29 @@ test "a stroke shows where it may go, and fans take the walkway that it draws" {
   expect town.colors_along((75.4, 22), (91.4, 32)).any(it => is_amber(it) or is_red(it))
 }
 
+test "Show me plays up to the goal, and gives way to the student" {
+  tab = open_tab("/")
+  tab.click("Village")
+  tab.click("Show me")
+  expect tab.texts(css(".equation strong")) == ["10"]
+  tab.click("Undo")
+  wait(10s)
+  expect tab.texts(css(".equation strong")) == ["9"]
+
+  tab.click("Show me")
+  expect tab.is_visible("Stop")
+  wait(1m)
+  expect tab.texts(css(".equation strong, .goal")) == ["13", "Goal 13 met"]
+  tab.click("Show me")
+  expect tab.is_visible("The adviser can't get past 13 a beat from here.")
+
+  // A town stays as it was left.
+  tab.click("Riverside")
+  expect tab.texts(css(".equation strong")) == ["17"]
+  tab.click("Village")
+  expect tab.texts(css(".equation strong")) == ["13"]
+}
+
 test "a browser with no GPU is told so" {
   tab = open_tab("/")
   wait(100ms)

@@ -23,9 +23,7 @@ pub fn MatchDay.reroute(edit self, puzzle: Puzzle) {
   @stewards = Stewards(puzzle.flow, puzzle.town.lengths())
 }
 
-pub fn MatchDay.inside(self) -> Int {
-  @crowd.queues[@crowd.network.places.find(:stadium) else panic("there's no stadium")].size
-}
+pub fn MatchDay.inside(self) -> Int { @crowd.queues[@crowd.network.stadium()].size }
 
 pub fn MatchDay.is_full(self) -> Bool { @inside() == fan_count }
 

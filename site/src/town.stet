@@ -68,9 +68,7 @@ fn Site.covers(self, point: Vec2) -> Bool {
   (point - @at).length() < plaza_radius + 1.5
 }
 
-pub fn Town.stadium(self) -> Vec2 {
-  @sites.first_where(site => site.kind == :stadium)?.at else panic("there's no stadium")
-}
+pub fn Town.stadium(self) -> Vec2 { @sites[@network.stadium()].at }
 
 // How many beats it takes to walk each walkway.
 pub fn Town.lengths(self) -> List<Size> {

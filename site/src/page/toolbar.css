@@ -9,6 +9,7 @@ p { margin: 0; }
 .remark { justify-self: center; max-width: 640px; color: #e9ecff; font-size: 15px; line-height: 1.35; text-align: center; text-wrap: balance; }
 .remark.refusal { color: #ff9ca7; }
 .buttons { display: flex; gap: 6px; align-items: center; justify-content: center; pointer-events: auto; }
+.show-me { min-width: 6.2em; }
 
 @media (max-width: 980px) {
   footer { grid-template-columns: minmax(0, 1fr); padding: 20px 8px 8px; }

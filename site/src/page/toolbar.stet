@@ -1,6 +1,7 @@
 // The panel along the bottom: the spare width, a remark on the last move, and the buttons.
 import icons { Icon }
 import ./clock { Pace }
+import ./demonstration
 import ./session
 
 pub view Toolbar() {
@@ -10,6 +11,9 @@ pub view Toolbar() {
       {session.remark.text}
     </p>
     <div class="buttons">
+      <button class="primary show-me" on.click={demonstration.toggle()}>
+        if demonstration.run.running { "Stop" } else { "Show me" }
+      </button>
       <button
         class="ghost icon"
         aria-label="Undo"

@@ -32,6 +32,8 @@ pub fn Network.new(take places: List<Kind>, take walkways: List<Walkway>, spare:
   Network { places, walkways, spare, budget }
 }
 
+pub fn Network.stadium(self) -> Size { @places.find(:stadium) else panic("there's no stadium") }
+
 pub fn Network.held_by(self, holder: Holder) -> Int {
   match holder {
     :spare => @spare

@@ -57,8 +57,7 @@ fn distances_to_stadium(flow: Flow, costs: [Int]) -> List<Int?> {
   }
 
   ways = graph.Network.from_edges(places.size, backward) else panic("a walkway has no end")
-  stadium = places.find(:stadium) else panic("there's no stadium")
-  paths = ways.shortest_paths([stadium], open_costs)
+  paths = ways.shortest_paths([flow.network.stadium()], open_costs)
   List.filled_by(places.size, place => paths.cost(place))
 }
 
