@@ -17,7 +17,7 @@ const strategies = [
 
 pub fn improvement(puzzle: Puzzle) -> List<Move>? {
   for prices in strategies {
-    moves = moves_toward(puzzle, widths_needed(puzzle, prices)) else continue
+    moves = moves_toward(copy puzzle, widths_needed(puzzle, prices)) else continue
     return moves
   }
 

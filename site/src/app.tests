@@ -1,4 +1,4 @@
-import test_tabs { TestColor, css, open_tab, wait }
+import test_tabs { TestColor, becomes_true, css, open_tab, wait }
 import ./visitor { fans_inside, visit }
 
 with test_tabs
@@ -161,6 +161,24 @@ test "Show me plays up to the goal, and gives way to the student" {
   expect tab.texts(css(".equation strong")) == ["17"]
   tab.click("Village")
   expect tab.texts(css(".equation strong")) == ["13"]
+}
+
+test "the stadium fills, there are fireworks, and the next evening begins" {
+  set_time_limit(8m)
+  town = visit()
+  town.tab.click("Fast")
+  expect becomes_true(40s, () => fans_inside(town.tab) == 80_000)
+  expect town.remark().starts_with("Full house!")
+  wait(400ms)
+  town.look()
+  expect town.colors_along((160, 61.5), (170, 61)).any(is_red)
+  expect not town.colors_along((22, 11.8), (34, 10)).any(is_amber)
+
+  // The second rocket bursts in green, over the park to the north.
+  expect town.colors_along((172, 16), (181, 16)).any(it => it.g > 150 and it.g > it.b + 30)
+
+  wait(15s)
+  expect fans_inside(town.tab) == 0
 }
 
 test "a browser with no GPU is told so" {

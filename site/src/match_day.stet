@@ -34,12 +34,10 @@ pub fn MatchDay.pass(edit self, beats: F32) {
   @partial += beats
   while @partial >= 1 {
     @partial -= 1
+    if @is_full() { continue }
     before = @inside()
-    if not @is_full() {
-      @stewards.direct(edit @crowd)
-      @beats += 1
-    }
-
+    @stewards.direct(edit @crowd)
+    @beats += 1
     @arriving = @inside() - before
   }
 }

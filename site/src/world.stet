@@ -7,6 +7,7 @@ import ./draw/buildings { Lot }
 import ./draw/contour { Contour }
 import ./draw/fans { Fans }
 import ./draw/film
+import ./draw/fireworks { Fireworks }
 import ./draw/ground
 import ./draw/light { Setting, paint, station_color }
 import ./draw/planks { Flight }
@@ -25,6 +26,9 @@ const no_river = -1000.0
 // A town opens this many beats into the evening, so that there's already a crowd to see.
 const head_start = 1100.0
 
+// Once the stadium is full, it stays so for this many seconds, and then the next evening begins.
+const match_seconds = 15.0
+
 // `time` is in seconds. The trains' `timetable` is in beats, so they stop when the crowd does.
 pub type World {
   pub readonly puzzle: Puzzle,
@@ -36,6 +40,8 @@ pub type World {
   line: Contour,
   hand: Hand = Hand {},
   flights: List<Flight> = [],
+  fireworks: Fireworks = Fireworks(),
+  seconds_full: F32 = 0,
   time: F64 = 0.0,
   timetable: F64 = 0.0,
 }
@@ -65,6 +71,7 @@ pub fn World.follow(edit self, puzzle: Puzzle, hand: Hand) {
     self = World(puzzle)
   } else if puzzle.flow.network != @puzzle.flow.network {
     @flights += planks.flights_between(@puzzle.flow.network, puzzle.flow.network)
+    if puzzle.is_solved() and not @puzzle.is_solved() { @fireworks.launch(9) }
     @puzzle = puzzle
     @day.reroute(puzzle)
     @fans.take_cues(@day.crowd)
@@ -75,6 +82,8 @@ pub fn World.step(edit self, seconds: F32, beats: F32) {
   @time += seconds
   @timetable = (@timetable + beats) % railways.beats_between_trains
   @move_crowd(beats, seconds)
+  if @day.is_full() { @play_match(seconds, beats) }
+  @fireworks.step(seconds)
   @line.follow(@puzzle.flow.is_near, seconds)
   @ease(1 - exp(-seconds * 9))
   for edit flight in @flights { flight.age += seconds / 0.45 }
@@ -86,6 +95,17 @@ fn World.move_crowd(edit self, beats: F32, seconds: F32) {
   @day.pass(beats)
   if @day.beats != before { @fans.take_cues(@day.crowd) }
   @fans.follow(@day, @puzzle.town, beats, seconds)
+}
+
+fn World.play_match(edit self, seconds: F32, beats: F32) {
+  if beats == 0 { return }
+  if @seconds_full == 0 { @fireworks.launch(30) }
+  @seconds_full += seconds
+  if @seconds_full > match_seconds {
+    (@day, @seconds_full) = (MatchDay(@puzzle), 0)
+    @fans.take_cues(@day.crowd)
+    @fans.follow(@day, @puzzle.town, 0, 0)
+  }
 }
 
 // Moves the picture part of the way toward the puzzle.
@@ -121,6 +141,7 @@ pub fn World.draw(self, canvas: HTMLCanvasElement, lens: Lens) {
     paint(edit pass, gpu.Buffer.of(stadium.figures(setting)), setting)
     @fans.draw(edit pass, setting)
     @line.draw(edit pass, line_map, setting)
+    paint(edit pass, gpu.Buffer.of(@fireworks.sparks(setting.stadium)), setting)
     @draw_planks(edit pass, lens.spare_pile(), setting)
   })
 

@@ -17,12 +17,14 @@ import ./railways
 import ./stands
 
 // `quirk` is two random numbers from 0 to 1, and `seated` goes from 0 to 1 as the fan sits down.
+// `opacity` fades once the match is over.
 data Dot {
   quirk: Vec2,
   at: Vec2 = Vec2.zero(),
   origin: u32 = 0,
   is_in_town: Bool = false,
   seated: F32 = 0,
+  opacity: F32 = 0,
 }
 
 data Track { path: Segment, lanes: F32, steps: F32 }
@@ -63,9 +65,9 @@ pub fn Fans.follow(edit self, day: MatchDay, town: Town, beats: F32, seconds: F3
 
   @dots.each((fan, edit dot) => {
     cue = cues.unpack(@words.items()[fan])
-    dot.origin = cue.origin
+    if cue.activity != :on_train { (dot.origin, dot.seated, dot.opacity) = (cue.origin, 0, 1) }
     match cue.activity {
-      :on_train => dot.seated = 0
+      :on_train => dot.opacity = max(dot.opacity - seconds * (0.3 + dot.quirk.y), 0)
       :waiting => dot.mill_about(places.items()[cue.spot], cue, tick)
       :walking => dot.walk(tracks.items()[cue.spot], cue, tick)
       :inside => dot.find_seat(cue, tick)
@@ -97,7 +99,7 @@ fn Dot.mill_about(edit self, place: Vec2, cue: Cue, tick: Tick) {
   inward = place + (@at - place).normalize_or_zero() * radius - @at
   hurry = smoothstep(8, 10, inward.length()) * tick.easing * inward.length()
   @at += inward.normalize_or_zero()
-    * min(inward.length(), tick.beats * stride * (0.4 + @quirk.x * 0.6) + hurry)
+    * min(inward.length(), tick.beats * stride * (0.6 + @quirk.x * 0.9) + hurry)
 }
 
 // A fan goes round the concourse until it's behind its seat, and then straight down.
@@ -113,8 +115,8 @@ fn Dot.find_seat(edit self, cue: Cue, tick: Tick) {
   }
 
   radius = here.length() + clamp(ring - here.length(), -pace / 2, pace / 2)
-  @at = tick.stadium
-    + here.normalize_or_zero().rotate(direction(clamp(turn, -pace, pace))) * radius * stadium_radii
+  sidestep = if radius > 1.02 { 0 } else { clamp(turn, -pace, pace) }
+  @at = tick.stadium + here.normalize_or_zero().rotate(direction(sidestep)) * radius * stadium_radii
   @seated = smoothstep(stands.back_row + 0.02, stands.back_row, radius)
 }
 
@@ -122,7 +124,7 @@ pub fn Fans.draw(self, edit pass: RenderPass, setting: Setting) {
   pass.draw_quads(
     @dots,
     :alpha,
-    dot => Quad.square(dot.at, if dot.is_in_town { dot.radius() + setting.pixel } else { 0 }),
+    dot => Quad.square(dot.at, if dot.opacity > 0 { dot.radius() + setting.pixel } else { 0 }),
     (pixel, dot) => dot.color_at(pixel.position_2d(), setting),
   )
 }
@@ -138,6 +140,6 @@ fn Dot.color_at(self, point: Vec2, setting: Setting) -> Rgba {
   tone = fract(@quirk.x * 37)
   brightness = mix(0.75 + tone * 0.9, (0.16 + tone * tone * 0.75) * (1 + wave * 1.6), @seated)
   (shirt * brightness + white * flash * @seated * 9).with_alpha(
-    setting.inside((point - @at).length() - @radius())
+    setting.inside((point - @at).length() - @radius()) * @opacity
   )
 }

@@ -1,5 +1,6 @@
 // How fast the beats go by, and how far the evening has got.
 import ../match_day { MatchDay }
+import ./session
 
 pub table Pace | label: Str | beats_a_second: F32 {
   paused       | "Pause"    | 0
@@ -16,6 +17,12 @@ pub var tally = Tally {}
 pub fn set_pace(chosen: Pace) { @pace = chosen }
 
 pub fn report(day: MatchDay) {
+  if day.is_full() and day.inside() > @tally.inside {
+    session.tell(
+      "Full house! Everyone got in within {day.beats.with_commas()} beats. The next crowd is on its way."
+    )
+  }
+
   @tally = Tally {
     inside: day.inside(),
     arriving: day.arriving,
