@@ -6,6 +6,7 @@ import shading { vec2 }
 import widgets/tabs
 import widgets/tooltips
 import ./page/clock
+import ./page/help { Help }
 import ./page/labels { Labels }
 import ./page/pointer
 import ./page/scoreboard { Scoreboard }
@@ -51,10 +52,11 @@ task play {
 }
 
 view Page() {
-  <main class="dark">
+  <main class="dark" on.keydown={help.press(event)}>
     <Scoreboard/>
     <tabs.Panel id="towns"><Stage/></tabs.Panel>
     <Toolbar/>
+    <Help/>
     <tooltips.Tooltips/>
   </main>
 }

@@ -181,6 +181,24 @@ test "the stadium fills, there are fireworks, and the next evening begins" {
   expect fans_inside(town.tab) == 0
 }
 
+test "the keyboard can do all that the pointer can" {
+  set_time_limit(3m)
+  town = visit()
+  town.tab.click("One Bridge")
+  town.tab.press_in("Quay to Statue", "+")
+  expect town.remark() == "That walkway is as wide as one can be."
+  town.tab.press_in("Quay to Statue", "-")
+  expect town.equation() == "11=11"
+  town.tab.press_in("Mill", "enter")
+  town.tab.press_in("Chapel", "enter")
+  town.tab.press_in("Mill to Chapel", "enter")
+  expect town.equation() == "2+11=13"
+  town.tab.press("ctrl+z")
+  expect town.equation() == "1+11=12"
+  town.tab.press("?")
+  expect town.tab.is_visible("Why the line matters")
+}
+
 test "a browser with no GPU is told so" {
   tab = open_tab("/")
   wait(100ms)

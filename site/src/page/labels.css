@@ -1,6 +1,6 @@
 .labels { position: absolute; inset: 0; pointer-events: none; font-size: 13px; }
 .labels.small { font-size: 10px; }
-.labels > * { position: absolute; translate: -50% -50%; white-space: nowrap; font: inherit; line-height: 1; }
+.labels > * { position: absolute; display: block; min-height: 0; pointer-events: none; translate: -50% -50%; white-space: nowrap; font: inherit; line-height: 1; }
 
 .walkway { padding: 0.25em 0.5em; border: 1px solid #3b4266; border-radius: 1em; background: #0b0d1ce6; color: #f1f3ff; font-weight: 650; }
 .walkway small { color: #a5accf; font-size: 0.9em; font-weight: 400; }

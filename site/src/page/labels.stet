@@ -1,6 +1,8 @@
-// The words and numbers that lie over the town.
+// The words and numbers that lie over the town. They're buttons for the sake of the keyboard, and
+// the pointer goes straight through them.
 import shading { Vec2, vec2 }
 import ../town { Site, plaza_radius }
+import ./pointer
 import ./session
 
 pub view Labels() {
@@ -17,8 +19,13 @@ view WalkwayLabel(id: Size) {
   at = session.framing.to_window(session.current.town.paths[id].middle())
   is_marked = flow.marked.has(id)
 
-  <span
-    class="walkway"
+  <button
+    class="plain walkway"
+    aria-label={session.current.town.walkway_name(id)}
+    aria-description="Carries {flow.loads[id]} of {walkway.width}{if is_marked { ", on the line" } else { "" }}"
+    on.focus={pointer.focus(:holder(:walkway(id)), session.framing.to_town(at))}
+    on.click={pointer.tap(:holder(:walkway(id)))}
+    on.keydown={resize_by_key(id, event)}
     class.marked={is_marked}
     class.full={flow.loads[id] == walkway.width}
     style.left="{at.x}px"
@@ -26,14 +33,29 @@ view WalkwayLabel(id: Size) {
   >
     if not is_marked { <small>"{flow.loads[id]}/"</small> }
     "{walkway.width}"
-  </span>
+  </button>
+}
+
+// With Ctrl or Command, these keys zoom the page.
+fn resize_by_key(id: Size, event: KeyEvent) {
+  if event.ctrl or event.meta { return }
+  if event.key is "+" | "=" { session.move(:spare, :walkway(id)) }
+  if event.key == "-" { session.move(:walkway(id), :spare) }
 }
 
 view PlaceLabel(place: Size) {
   site = session.current.town.sites.get(place) else return
   at = name_position(site)
 
-  <span class="place {site.kind.name}" style.left="{at.x}px" style.top="{at.y}px">{site.name}</span>
+  <button
+    class="plain place {site.kind.name}"
+    on.focus={pointer.focus(:place(place), site.at)}
+    on.click={pointer.tap(:place(place))}
+    style.left="{at.x}px"
+    style.top="{at.y}px"
+  >
+    {site.name}
+  </button>
 }
 
 // A name goes below its place, unless a walkway is there and none is above.

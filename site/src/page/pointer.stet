@@ -1,6 +1,6 @@
 // Passes the mouse or a finger to the hand, and the hand's moves to the session.
 import page
-import shading { vec2 }
+import shading { Vec2, vec2 }
 import extra/gestures
 import ../hand { Hand, Target, target_at }
 import ./session
@@ -40,6 +40,15 @@ pub fn narrow(event: PointerEvent) {
   point(event)
   let_go()
   if @student.over is :holder(from) { session.move(from, :spare) }
+}
+
+// From the keyboard, the focus stands in for the pointer, and Enter for a tap.
+pub fn focus(target: Target, at: Vec2) { (@student.over, @student.at) = (target, at) }
+
+pub fn tap(target: Target) {
+  @student.over = target
+  @student.press()
+  release(true)
 }
 
 fn release(is_tap: Bool) {

@@ -6,14 +6,18 @@ p { margin: 0; }
 .planks { display: flex; gap: 4px; align-items: center; height: 26px; }
 .planks i { width: 8px; height: 22px; border-radius: 3px; background: var(--gold); box-shadow: 0 0 10px #ffb83080; }
 
-.remark { justify-self: center; max-width: 640px; color: #e9ecff; font-size: 15px; line-height: 1.35; text-align: center; text-wrap: balance; }
+.words { display: grid; gap: 3px; line-height: 1.3; text-align: center; text-wrap: balance; }
+.hint { color: var(--dim); font-size: 12px; }
+.remark { color: #f1f3ff; font-size: 15px; }
 .remark.refusal { color: #ff9ca7; }
 .buttons { display: flex; gap: 6px; align-items: center; justify-content: center; pointer-events: auto; }
 .show-me { min-width: 6.2em; }
 
 @media (max-width: 980px) {
   footer { grid-template-columns: minmax(0, 1fr); padding: 20px 8px 8px; }
-  .remark { order: -1; font-size: 13px; }
+  .words { order: -1; }
+  .remark { font-size: 13px; }
+  .hint { display: none; }
   .budget { display: flex; gap: 10px; align-items: center; justify-content: center; }
   .buttons { gap: 2px; }
 }

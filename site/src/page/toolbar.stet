@@ -2,38 +2,44 @@
 import icons { Icon }
 import ./clock { Pace }
 import ./demonstration
+import ./help
 import ./session
 
 pub view Toolbar() {
   <footer>
     <Budget/>
-    <p class="remark" class.refusal={session.remark.is_refusal} role="status">
-      {session.remark.text}
-    </p>
+    <div class="words">
+      <p class="remark" class.refusal={session.remark.is_refusal} role="status">
+        {session.remark.text}
+      </p>
+      <p class="hint">
+        "Click a walkway to widen it · drag between walkways to move width · drag between places to draw"
+      </p>
+    </div>
     <div class="buttons">
       <button class="primary show-me" on.click={demonstration.toggle()}>
         if demonstration.run.running { "Stop" } else { "Show me" }
       </button>
-      <button
-        class="ghost icon"
-        aria-label="Undo"
-        data-tip="Undo"
+      <IconButton
+        label="Undo"
         disabled={not session.history.can_undo()}
         on.click={session.step_back()}
       >
         <Icon name={icons.undo_2}/>
-      </button>
-      <button
-        class="ghost icon"
-        aria-label="Start over"
-        data-tip="Start over"
-        on.click={session.start_over()}
-      >
+      </IconButton>
+      <IconButton label="Start over" on.click={session.start_over()}>
         <Icon name={icons.refresh_ccw}/>
-      </button>
+      </IconButton>
       <PaceButtons/>
+      <IconButton label="How to play" on.click={help.open()}>
+        <Icon name={icons.circle_question_mark}/>
+      </IconButton>
     </div>
   </footer>
+}
+
+view IconButton(label: Str, children: view(), ...button) {
+  <button class="ghost icon" aria-label={label} data-tip={label} ...>children()</button>
 }
 
 // A larger pile is only counted.

@@ -1,0 +1,70 @@
+// The keyboard's shortcuts, and a dialog that explains the game.
+import widgets/dialog
+import widgets/shortcuts { Command }
+import ./clock
+import ./demonstration
+import ./pointer
+import ./session
+
+type Action = pause | undo | show_me | let_go | help
+
+const commands = [
+  Command { id: Action.pause, label: "Pause or go on", keys: "p" },
+  Command { id: Action.undo, label: "Undo", keys: "mod+z" },
+  Command { id: Action.show_me, label: "Show me, or stop", keys: "s" },
+  Command { id: Action.let_go, label: "Let go", keys: "escape" },
+  Command { id: Action.help, label: "How to play", keys: "?" },
+]
+
+var listener = shortcuts.Listener()
+var is_open = false
+
+pub fn open() { @is_open = true }
+
+pub fn press(event: KeyEvent) {
+  chosen = @listener.press(event, commands) else return
+  match chosen {
+    :pause => clock.set_pace(if clock.pace == :paused { :steady } else { :paused })
+    :undo => session.step_back()
+    :show_me => demonstration.toggle()
+    :let_go => pointer.let_go()
+    :help => open()
+  }
+}
+
+pub view Help() {
+  if @is_open {
+    <dialog.Dialog aria-label="How to play" on.close={@is_open = false}>
+      <h2 tabindex="-1" autofocus>"How to play"</h2>
+      <p>
+        "Get as many fans as you can to the stadium on each beat, with the width that there is."
+      </p>
+      <ul>
+        <li><b>"Click a walkway"</b>" to widen it from the spare pile."</li>
+        <li><b>"Drag from one walkway to another"</b>" to move a unit of width."</li>
+        <li>
+          <b>"Drag from a walkway to open ground,"</b>" or right-click it, to take a unit back."
+        </li>
+        <li><b>"Drag from one place to another"</b>" to draw a walkway, for one spare unit."</li>
+      </ul>
+      <Reasons/>
+      <h3>"Keys"</h3>
+      <p>"Tab to a walkway and press + or −. To draw one, press Enter on each of its ends."</p>
+      <shortcuts.Sheet commands={commands}/>
+      <footer><button on.click={@is_open = false}>"Close"</button></footer>
+    </dialog.Dialog>
+  }
+}
+
+view Reasons() {
+  <h3>"Why the line matters"</h3>
+  <p>
+    "A label such as 3/5 means that the greatest flow sends 3 fans a beat along a walkway that "
+    "admits 5. Draw any line between the stations and the stadium. Every fan has to cross it, so "
+    "the flow can't be more than the width that leads across it."
+  </p>
+  <p>
+    "The bright line has the least such width, and the flow always equals that exactly. This is "
+    "the max-flow min-cut theorem. If several lines tie, you see the one nearest the stations."
+  </p>
+}
