@@ -9,3 +9,6 @@ html, body { height: 100%; overflow: hidden; background: #0d0f1c; }
 .stage.on-width { cursor: grab; }
 .stage.on-place { cursor: crosshair; }
 .stage.carrying { cursor: grabbing; }
+
+dialog { width: min(44rem, 100vw - 2rem); background: #12152a; }
+.segmented { background: #1c203a; }

@@ -199,6 +199,19 @@ test "the keyboard can do all that the pointer can" {
   expect town.tab.is_visible("Why the line matters")
 }
 
+test "the panels fit a small window" {
+  set_time_limit(2m)
+  (width, height) = each((360, 740), (844, 390), (1000, 700))
+  tab = open_tab("/")
+  tab.resize(width, height)
+  for target in ["The Ring", "Show me", "How to play", css(".goal"), css(".attendance .caption")] {
+    box = tab.bounding_box(target)
+    expect box.x >= 0.0 and box.x + box.width <= F64(width) and box.y + box.height <= F64(height)
+  }
+
+  expect not tab.overflows_horizontally(css("[role=tablist]"))
+}
+
 test "a browser with no GPU is told so" {
   tab = open_tab("/")
   wait(100ms)

@@ -6,7 +6,7 @@ import ./town { Town, stadium_radii }
 // where their styles stack them.
 const wide_panels = vec2(92, 84)
 const narrow_panels = vec2(150, 150)
-const narrow_window = 980.0
+const narrow_window = 720.0
 
 // `scale` is pixels for each pace, and `origin` is where the town's (0, 0) is. In a tall window x
 // and y are swapped, so that the crowd streams down the screen.

@@ -20,8 +20,8 @@ pub data Lot { at: Vec2, half_size: Vec2, quirk: F32, is_tree: Bool }
 
 pub fn lots(town: Town) -> List<Lot> {
   var all = List<Lot>()
-  for row in -16..32 {
-    for column in -12..60 {
+  for row in -20..44 {
+    for column in -34..80 {
       seed = (row * 100 + column) * 4
       at = lot_center(column, row)
       room = room_at(at, town)

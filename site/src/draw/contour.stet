@@ -95,7 +95,7 @@ fn strength_at(point: Vec2, slopes: [Slope]) -> F32 {
     )
   }
 
-  smoothstep(36, 18, nearest) * (1 - gap)
+  smoothstep(70, 40, nearest) * (1 - gap)
 }
 
 // A map of how far each point is from the line (r) and from the last one (g), and of the line's

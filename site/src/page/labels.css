@@ -10,5 +10,5 @@
 .place { color: #a5accf; font-size: 0.8em; letter-spacing: 0.08em; text-transform: uppercase; text-shadow: 0 0 3px #000, 0 0 3px #000, 0 0 6px #000, 0 0 6px #000; }
 .place.station { color: #fff; font-weight: 650; }
 
-/* The stadium speaks for itself. */
-.place.stadium:not(:focus-visible) { opacity: 0; }
+/* The stadium speaks for itself, and a phone has no room to name the plazas. */
+.place.stadium:not(:focus-visible), .tiny .place.junction:not(:focus-visible) { opacity: 0; }

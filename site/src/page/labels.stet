@@ -6,7 +6,11 @@ import ./pointer
 import ./session
 
 pub view Labels() {
-  <div class="labels" class.small={session.framing.scale < 4.5}>
+  <div
+    class="labels"
+    class.small={session.framing.scale < 4.5}
+    class.tiny={session.framing.scale < 3.5}
+  >
     for id in session.current.open_walkways() { <WalkwayLabel id={id}/> }
     for place in 0..session.current.town.sites.size { <PlaceLabel place={place}/> }
   </div>
@@ -58,17 +62,18 @@ view PlaceLabel(place: Size) {
   </button>
 }
 
-// A name goes below its place, unless a walkway is there and none is above.
+// A name goes above or below its place, whichever is farther from the walkways.
 fn name_position(site: Site) -> Vec2 {
   middle = session.framing.to_window(site.at)
   drop = vec2(0, plaza_radius * session.framing.scale + 11)
-  if is_clear(middle - drop) and not is_clear(middle + drop) {
+  if room_around(middle - drop) > room_around(middle + drop) {
     middle - drop
   } else {
     middle + drop
   }
 }
 
-fn is_clear(pixel: Vec2) -> Bool {
-  session.current.walkway_at(session.framing.to_town(pixel), 3) is none
+fn room_around(pixel: Vec2) -> F32 {
+  (point, paths) = (session.framing.to_town(pixel), session.current.town.paths)
+  session.current.open_walkways().map(id => paths[id].distance_to(point)).min() else 0
 }

@@ -1,4 +1,4 @@
-header { position: fixed; inset: 0 0 auto; z-index: 1; display: grid; grid-template-columns: 1fr auto 1fr; gap: 4px 16px; align-items: center; padding: 12px 22px 30px; background: linear-gradient(#070813f2 45%, transparent); pointer-events: none; }
+header { position: fixed; inset: 0 0 auto; z-index: 1; display: grid; grid-template-columns: minmax(max-content, 1fr) auto minmax(max-content, 1fr); gap: 4px 16px; align-items: center; padding: 12px 22px 30px; background: linear-gradient(#070813f2 58%, transparent); pointer-events: none; }
 h1 { margin: 0; font: 500 24px/1.2 Georgia, "Times New Roman", serif; }
 p { margin: 0; }
 
@@ -11,7 +11,7 @@ p { margin: 0; }
 .equation b { width: 1.65em; border-radius: 50%; background: var(--line); color: #03141d; font-weight: 800; line-height: 1.65; animation: arrive 0.5s; }
 .equation strong { color: #fff; font-size: 2.1em; line-height: 1.1; text-shadow: 0 0 16px #35c9ff; animation: arrive 0.5s; }
 .caption { color: var(--dim); font-size: 13px; }
-.goal { margin-left: 10px; padding: 1px 8px; border: 1px solid currentColor; border-radius: 1em; color: var(--gold); }
+.goal { margin-left: 10px; padding: 1px 8px; border: 1px solid currentColor; border-radius: 1em; color: var(--gold); white-space: nowrap; }
 .goal.met { border-color: var(--gold); background: var(--gold); color: #221600; font-weight: 700; }
 
 .attendance { display: grid; gap: 4px; justify-items: end; color: var(--dim); font-variant-numeric: tabular-nums; }
@@ -21,12 +21,18 @@ progress { width: 190px; height: 4px; --primary: var(--gold); }
 
 @keyframes arrive { from { scale: 1.6; opacity: 0; } }
 
-@media (max-width: 980px) {
+@media (max-width: 1100px) {
+  header { padding-inline: 14px; }
+  .towns :global([role="tablist"]) { gap: 0 10px; }
+  .equation { font-size: 14px; }
+  .attendance, .caption { font-size: 11px; }
+  progress { width: 130px; }
+}
+
+@media (max-width: 720px) {
   header { grid-template-columns: minmax(0, 1fr); padding: 8px 12px 20px; }
   h1 { font-size: 18px; text-align: center; }
   .towns :global([role="tablist"]) { justify-content: safe center; }
-  .equation { font-size: 14px; }
   .attendance { display: flex; gap: 12px; justify-content: center; }
-  .attendance, .caption { font-size: 11px; }
   progress { display: none; }
 }

@@ -13,11 +13,18 @@ p { margin: 0; }
 .buttons { display: flex; gap: 6px; align-items: center; justify-content: center; pointer-events: auto; }
 .show-me { min-width: 6.2em; }
 
-@media (max-width: 980px) {
+@media (max-width: 1100px) {
+  footer { gap: 6px 12px; padding-inline: 14px; }
+  .remark { font-size: 13px; }
+  .buttons { gap: 2px; }
+}
+
+@media (max-width: 900px), (max-height: 500px) {
+  .hint { display: none; }
+}
+
+@media (max-width: 720px) {
   footer { grid-template-columns: minmax(0, 1fr); padding: 20px 8px 8px; }
   .words { order: -1; }
-  .remark { font-size: 13px; }
-  .hint { display: none; }
   .budget { display: flex; gap: 10px; align-items: center; justify-content: center; }
-  .buttons { gap: 2px; }
 }
