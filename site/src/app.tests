@@ -1,3 +1,4 @@
+import shading { vec2 }
 import test_tabs { TestColor, becomes_true, css, open_tab, wait }
 import ./visitor { fans_inside, visit }
 
@@ -210,6 +211,30 @@ test "the panels fit a small window" {
   }
 
   expect not tab.overflows_horizontally(css("[role=tablist]"))
+}
+
+test "width can be dragged from the spare pile, and a right click gives it back" {
+  set_time_limit(3m)
+  town = visit()
+  pile = town.tab.bounding_box(css("#spare-pile"))
+  start = town.lens.to_town(vec2(F32(pile.x) + 10, F32(pile.y) + 10))
+  town.drag((start.x, start.y), (53.5, 39))
+  expect (town.equation(), town.budget()) == ("4+2+4+3+2+3=18", "3 spare + 124 built = 127")
+
+  // A right click lands in the middle of the canvas, where this town has a walkway.
+  town.tab.click("Wrong Way")
+  town.tab.right_click(css("canvas"))
+  expect town.budget() == "3 spare + 114 built = 117"
+}
+
+test "the town comes back as it was left after the GPU has been lost" {
+  set_time_limit(3m)
+  town = visit()
+  for _ in 0..2 { town.drag((53.5, 39), (53.5, 39)) }
+  town.tab.lose_gpu(1s)
+  wait(3s)
+  town.look()
+  expect is_line(town.color(110, 46.5))
 }
 
 test "a browser with no GPU is told so" {

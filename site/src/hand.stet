@@ -14,20 +14,35 @@ pub fn target_at(puzzle: Puzzle, point: Vec2) -> Target {
   if puzzle.walkway_at(point, slack) is some(id) { :holder(:walkway(id)) } else { :ground }
 }
 
-// `over` is what's under the pointer, and `held` is what it took hold of.
-pub data Hand { at: Vec2 = Vec2.zero(), over: Target = :ground, held: Target = :ground }
+// `over` is what's under the pointer, and `held` is what it took hold of. `held_before` is what it
+// still had from a tap when it was last pressed.
+pub data Hand {
+  at: Vec2 = Vec2.zero(),
+  over: Target = :ground,
+  held: Target = :ground,
+  held_before: Target = :ground,
+}
 
 pub data Move { from: Holder, to: Holder }
 
-pub fn Hand.press(edit self) {
-  if not (@held is :place(_) and @over is :place(_)) { @held = @over }
+pub fn Hand.press(edit self) { @held_before = replace(edit @held, @over) }
+
+pub fn Hand.release(edit self, puzzle: Puzzle, is_tap: Bool) -> Move? fails Refusal {
+  pressed = replace(edit @held, :ground)
+  if not is_tap { return move_between(puzzle, pressed, @over) }
+  match (@held_before, pressed) {
+    (_, :holder(tapped)) => Move { from: :spare, to: tapped }
+    (:place(_), _) => move_between(puzzle, @held_before, pressed)
+    else => {
+      // A place that's tapped stays in hand, so a walkway can also be drawn by tapping its ends.
+      @held = pressed
+      none
+    }
+  }
 }
 
-// A place that's tapped stays in hand, so a walkway can also be drawn by tapping its two ends.
-pub fn Hand.release(edit self, puzzle: Puzzle, is_tap: Bool) -> Move? fails Refusal {
-  if is_tap and @held is :place(_) and @held == @over { return none }
-  match (replace(edit @held, :ground), @over) {
-    (:holder(tapped), _) if is_tap => Move { from: :spare, to: tapped }
+fn move_between(puzzle: Puzzle, first: Target, last: Target) -> Move? fails Refusal {
+  match (first, last) {
     (:holder(from), :holder(to)) => Move { from, to }
     (:holder(from), :ground) => Move { from, to: :spare }
     (:place(start), :place(end)) if start != end => Move {

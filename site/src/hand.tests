@@ -32,3 +32,13 @@ test "a walkway is drawn by a drag between two places, or a tap on each" {
   expect stroke(edit hand, puzzle, mill, vec2(164, 46)) fails Refusal.too_far
   expect hand.held == :ground
 }
+
+test "a stray tap on a place is dropped by a second tap, or by a drag from somewhere else" {
+  puzzle = Puzzle(:riverside)
+  (mill, statue, stadium) = (vec2(69, 18), vec2(101, 38), vec2(164, 46))
+  var hand = Hand {}
+  for _ in 0..2 { expect stroke(edit hand, puzzle, stadium, stadium) is none }
+  expect hand.held == :ground
+  expect stroke(edit hand, puzzle, stadium, stadium) is none
+  expect stroke(edit hand, puzzle, mill, statue)?.to == :walkway(walkway(puzzle, "Mill", "Statue"))
+}

@@ -35,9 +35,11 @@ pub fn leave() { @student.over = :ground }
 
 pub fn let_go() { @student.held = :ground }
 
-// A right click, or on some phones a long press, narrows a walkway.
+// A right click narrows a walkway. A finger that rests before it drags sends the same event.
 pub fn narrow(event: PointerEvent) {
+  if event.touch { return }
   point(event)
+  @pointers = gestures.Pointers.new()
   let_go()
   if @student.over is :holder(from) { session.move(from, :spare) }
 }
