@@ -61,6 +61,7 @@ pub fn Puzzle.obstacle_to(self, id: Size) -> Refusal? {
 // Moves one unit of width, and works out the flow again.
 pub fn Puzzle.move(edit self, from: Holder, to: Holder) fails Refusal {
   claim if fails { identical(self, old self) }
+  claim @flow.network.budget == old @flow.network.budget
 
   if from == to { return }
   if to is :walkway(id) and @obstacle_to(id) is some(obstacle) { fail obstacle }

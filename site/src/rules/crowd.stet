@@ -44,6 +44,8 @@ pub fn Crowd.on_trains(self) -> Int { fan_count - @origins.size }
 // Lets one fan off a train, if any are left.
 pub fn Crowd.alight(edit self, station: Size) {
   require @network.places.get(station) == :station
+  claim @origins.size == min(old @origins.size + 1, fan_count) and @walking == old @walking
+  claim every place, queue in @queues { place == station or queue == (old @queues)[place] }
 
   if @origins.size == fan_count { return }
   @queues[station].push(@origins.size)

@@ -32,7 +32,7 @@ pub spec fn is_flow(network: Network, loads: [Int]) -> Bool {
   }
 }
 
-spec fn stadium_gain(network: Network, loads: [Int], place: Int) -> Int {
+pub spec fn stadium_gain(network: Network, loads: [Int], place: Int) -> Int {
   require loads.size == network.walkways.size
 
   if network.places.get(place) == :stadium { gain(network, loads, place) } else { 0 }

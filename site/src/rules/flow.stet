@@ -3,6 +3,7 @@
 // reach are the near side of the cut.
 import ./cuts {
   counted_width, cut_width, delivered, fits, gain, is_cut, is_flow, is_tight, leads_out, share,
+  stadium_gain,
 }
 import ./network { Network, Walkway }
 
@@ -44,14 +45,20 @@ pub proof fn is_narrowest(flow: Flow, other_cut: [Bool]) {
 
 pub fn Flow.new(take network: Network) -> Flow {
   claim result.network == network
+  claim terminates
+  claim never panics
 
+  // Each round gets one more fan through, and the cut around the stations is a limit to that.
+  spec stations = network.places.map(kind => kind == :station)
   var loads = List.filled(network.walkways.size, 0)
   loop {
     invariant is_flow(network, loads)
+    decreases cut_width(network, stations) - delivered(network, loads)
 
     search = explore(network, loads)
     if reached_stadium(network, search.is_reached) is some(stadium) {
       send_one_more(network, edit loads, search, stadium)
+      proof cuts.no_flow_exceeds_a_cut(network, loads, stations)
       continue
     }
 
@@ -117,6 +124,8 @@ fn explore(network: Network, loads: [Int]) -> Search {
 
   loop {
     invariant is_sound(network, loads, search)
+    invariant every steps in search.steps { steps <= search.is_reached.count(it => it) }
+    decreases search.is_reached.count(it => not it)
 
     (id, place) = easiest_step(network, loads, search.is_reached) else return search
     search.is_reached[place] = true
@@ -165,21 +174,32 @@ fn reached_stadium(network: Network, is_reached: [Bool]) -> Size? {
   none
 }
 
+spec fn one_if(condition: Bool) -> Int {
+  if condition { 1 } else { 0 }
+}
+
 // Follows the trail back from the stadium to a station.
 fn send_one_more(network: Network, edit loads: List<Int>, search: Search, stadium: Size) {
   proved require is_flow(network, loads), is_sound(network, loads, search)
   proved require network.places.get(stadium) == :stadium and search.is_reached[stadium]
   claim is_flow(network, loads)
+  claim delivered(network, loads) == delivered(network, old loads) + 1 by {
+    sum_differs_at(
+      range_list(0, network.places.size),
+      stadium,
+      place => stadium_gain(network, loads, place),
+      place => stadium_gain(network, old loads, place),
+    )
+  }
 
   var here = stadium
   while network.places[here] != :station {
     invariant here < network.places.size and search.is_reached[here] and fits(network, loads)
 
     // Only this place is short of a fan, and the rest of the trail is untouched.
-    invariant every place, kind in network.places {
-      if kind == :junction {
-        gain(network, loads, place) == if place == here { -1 } else { 0 }
-      }
+    invariant every place in 0..network.places.size {
+      gain(network, loads, place) - gain(network, old loads, place)
+        == one_if(place == stadium) - one_if(place == here)
     }
 
     invariant every id, walkway in network.walkways {
@@ -187,6 +207,8 @@ fn send_one_more(network: Network, edit loads: List<Int>, search: Search, stadiu
         loads[id] == (old loads)[id]
       }
     }
+
+    decreases search.steps[here]
 
     id = search.way_in[here]
     bring_one(network, edit loads, id, here)
@@ -202,8 +224,7 @@ fn bring_one(network: Network, edit loads: List<Int>, id: Size, here: Size) {
   claim every other in 0..loads.size { other == id or loads[other] == (old loads)[other] }
   claim every place in 0..network.places.size {
     gain(network, loads, place) - gain(network, old loads, place)
-      == (if place == here { 1 } else { 0 })
-        - (if place == other_end(network.walkways[id], here) { 1 } else { 0 })
+      == one_if(place == here) - one_if(place == other_end(network.walkways[id], here))
   } by {
     sum_differs_at(
       range_list(0, loads.size),
