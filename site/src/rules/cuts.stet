@@ -135,6 +135,8 @@ pub proof fn no_flow_exceeds_a_cut(network: Network, loads: [Int], is_near: [Boo
   }
 
   far_side_gains(network, loads, is_near, is_near.size)
+
+  // No walkway adds more to the far side than the width that it counts for.
   sum_le(
     range_list(0, network.walkways.size),
     id => far_share(network, loads, is_near, id, is_near.size),

@@ -52,6 +52,7 @@ pub fn Flow.new(take network: Network) -> Flow {
   spec stations = network.places.map(kind => kind == :station)
   var loads = List.filled(network.walkways.size, 0)
   loop {
+    // The loads are a proper flow after every round, and not only at the end.
     invariant is_flow(network, loads)
     decreases cut_width(network, stations) - delivered(network, loads)
 
@@ -123,6 +124,7 @@ fn explore(network: Network, loads: [Int]) -> Search {
   }
 
   loop {
+    // Each round reaches one more place, by a trail that's no longer than the count of those.
     invariant is_sound(network, loads, search)
     invariant every steps in search.steps { steps <= search.is_reached.count(it => it) }
     decreases search.is_reached.count(it => not it)
