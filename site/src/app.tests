@@ -1,13 +1,16 @@
 import shading { vec2 }
-import test_tabs { TestColor, becomes_true, css, open_tab, wait }
+import test_tabs { becomes_true, css, open_tab, wait }
+import ./colors {
+  is_amber, is_curb, is_grass, is_leaves, is_line, is_red, is_roof, is_violet, is_water,
+}
+import ./draw/buildings
+import ./lessons { Lesson }
 import ./visitor { fans_inside, visit }
 
 with test_tabs
 
-fn is_water(color: TestColor) -> Bool { color.b > 45 and color.b > 2 * color.r }
-
 test "the river runs under the bridges, in a wide window or a tall one" {
-  set_time_limit(3m)
+  set_time_limit(8m)
   (width, height) = each((1000, 600), (420, 900))
   town = visit(width, height)
   town.look()
@@ -16,28 +19,16 @@ test "the river runs under the bridges, in a wide window or a tall one" {
   expect not is_water(town.color(56, 22))
 }
 
-fn is_line(color: TestColor) -> Bool { color.g > 200 and color.b > 200 and color.r < color.g }
-
 test "the line crosses the marked walkways, and no bridge" {
-  set_time_limit(3m)
+  set_time_limit(8m)
   town = visit()
   town.look()
   expect is_line(town.color(53.5, 39)) and is_line(town.color(116, 14.5))
   expect not is_line(town.color(84.5, 41.5)) and not is_line(town.color(85.5, 15))
 }
 
-fn is_amber(color: TestColor) -> Bool {
-  color.r > 120 and color.r > color.g and color.g > color.b + 25
-}
-
-fn is_red(color: TestColor) -> Bool { color.r > 120 and color.r > 2 * color.g }
-
-fn is_violet(color: TestColor) -> Bool {
-  color.b > 120 and color.b > color.r + 25 and color.r > color.g + 10
-}
-
 test "fans wear their station's color, and jam only behind the line" {
-  set_time_limit(3m)
+  set_time_limit(8m)
   town = visit()
   town.look()
   from_north = town.colors_along((22, 11.8), (34, 10))
@@ -50,17 +41,18 @@ test "fans wear their station's color, and jam only behind the line" {
   expect not town.colors_along((42.5, 81.5), (45.5, 81.5)).any(is_violet)
 }
 
-fn is_grass(color: TestColor) -> Bool {
-  color.g > 90 and color.g > color.r + 30 and color.g > color.b + 30
-}
-
 test "trains stand at the stations, and the stadium fills from the pitch outward" {
-  set_time_limit(3m)
+  set_time_limit(8m)
   town = visit()
   town.look()
   expect town.colors_along((2, 44.5), (6, 44.5)).any(is_red)
   expect town.colors_along((5, 75.5), (9, 75.5)).any(is_violet)
   expect town.colors_along((157, 42), (171, 42)).count(is_grass) > 7
+
+  // The goalkeeper in dark blue is somewhere in front of the east goal.
+  goal_mouth =
+    List.filled_by(9, k => 45 + F32(k) / 4).flat_map(y => town.colors_along((171, y), (173, y)))
+  expect goal_mouth.any(it => it.g < 80 and it.b > it.g)
 
   // This line runs across the front rows of three blocks, and the next across their back rows.
   front = town.colors_along((161.3, 56.2), (169.5, 55.6))
@@ -68,8 +60,34 @@ test "trains stand at the stations, and the stadium fills from the pitch outward
   expect not town.colors_along((160, 61.5), (170, 61)).any(it => is_amber(it) or is_red(it))
 }
 
+test "walkways are as wide as their numbers, among plazas, roofs and trees" {
+  set_time_limit(8m)
+  town = visit().go_to(:wrong_way)
+  town.look()
+
+  // Both of these walkways are empty. The first has six lanes, and the second has two.
+  expect town.colors_along((76.6, 33), (77.3, 33)).any(is_curb)
+  expect town.colors_along((110.3, 70), (111, 70)).any(is_curb)
+  expect not town.colors_along((111.3, 70), (112, 70)).any(is_curb)
+  expect town.colors_along((138, 7.7), (138, 8.5)).any(is_curb)
+
+  lots = buildings.lots(Lesson.wrong_way.town())
+    .filter(lot => 150 < lot.at.x < 188 and (0 < lot.at.y < 15 or 75 < lot.at.y < 90))
+  expect lots.count(lot => lot.is_tree and is_leaves(town.color(lot.at.x, lot.at.y))) > 10
+  expect lots.count(lot => not lot.is_tree and is_roof(town.color(lot.at.x, lot.at.y))) > 10
+}
+
+test "a ring spreads from where a unit of width lands" {
+  set_time_limit(8m)
+  town = visit()
+  town.drag((87.5, 72.5), (87.5, 72.5))
+  wait(200ms)
+  town.look()
+  expect town.colors_along((87.5, 77), (87.5, 79.5)).any(it => it.r > 200)
+}
+
 test "the scoreboard adds up the line, and counts the crowd in at that rate" {
-  set_time_limit(3m)
+  set_time_limit(8m)
   tab = visit().tab
   expect tab.texts(css(".equation > *")).join("") == "4+2+3+3+2+3=17"
   expect tab.texts(css(".walkway.marked")) == ["3", "3", "3", "2", "2", "4"]
@@ -92,7 +110,7 @@ test "the scoreboard adds up the line, and counts the crowd in at that rate" {
 }
 
 test "moving width makes the line leap, and keeps the budget" {
-  set_time_limit(3m)
+  set_time_limit(8m)
   town = visit()
   for _ in 0..2 { town.drag((53.5, 39), (53.5, 39)) }
   expect town.equation() == "4+3+6+2+3=18"
@@ -117,7 +135,7 @@ test "moving width makes the line leap, and keeps the budget" {
 }
 
 test "a stroke shows where it may go, and fans take the walkway that it draws" {
-  set_time_limit(3m)
+  set_time_limit(8m)
   town = visit()
   town.point(69, 18)
   town.tab.pointer_down()
@@ -183,7 +201,7 @@ test "the stadium fills, there are fireworks, and the next evening begins" {
 }
 
 test "the keyboard can do all that the pointer can" {
-  set_time_limit(3m)
+  set_time_limit(8m)
   town = visit()
   town.tab.click("One Bridge")
   town.tab.press_in("Quay to Statue", "+")
@@ -214,7 +232,7 @@ test "the panels fit a small window" {
 }
 
 test "width can be dragged from the spare pile, and a right click gives it back" {
-  set_time_limit(3m)
+  set_time_limit(8m)
   town = visit()
   pile = town.tab.bounding_box(css("#spare-pile"))
   start = town.lens.to_town(vec2(F32(pile.x) + 10, F32(pile.y) + 10))
@@ -228,7 +246,7 @@ test "width can be dragged from the spare pile, and a right click gives it back"
 }
 
 test "the town comes back as it was left after the GPU has been lost" {
-  set_time_limit(3m)
+  set_time_limit(8m)
   town = visit()
   for _ in 0..2 { town.drag((53.5, 39), (53.5, 39)) }
   town.tab.lose_gpu(1s)

@@ -18,6 +18,11 @@ pub fn visit(width: Int = 1000, height: Int = 600) -> Visit {
   Visit { tab, lens: Lens(Lesson.riverside.town(), vec2(F32(width), F32(height))) }
 }
 
+pub fn Visit.go_to(self, lesson: Lesson) -> Visit {
+  @tab.click(lesson.title)
+  Visit { tab: @tab, lens: Lens(lesson.town(), @lens.window) }
+}
+
 pub fn Visit.look(self) {
   @tab.set_gpu_drawing(true)
   wait(400ms)
