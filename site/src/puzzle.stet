@@ -2,7 +2,7 @@
 import shading { Vec2 }
 import ./lessons { Lesson }
 import ./rules/flow { Flow }
-import ./rules/network { Holder }
+import ./rules/network { Holder, is_one_move }
 import ./town { Town, lane_width, reach }
 
 pub table Refusal | reason: Str {
@@ -34,6 +34,11 @@ pub fn Puzzle.open_walkways(self) -> List<Size> {
 
 // The marked walkways, from the top of the town to the bottom.
 pub fn Puzzle.marked_in_order(self) -> List<Size> {
+  claim is_permutation(result, @flow.marked)
+
+  // This is the sum that the scoreboard shows.
+  claim result.sum(id => @width_of(id)) == @flow.total
+
   @flow.marked.sorted_by(id => @town.paths[id].middle().y)
 }
 
@@ -61,7 +66,14 @@ pub fn Puzzle.obstacle_to(self, id: Size) -> Refusal? {
 // Moves one unit of width, and works out the flow again.
 pub fn Puzzle.move(edit self, from: Holder, to: Holder) fails Refusal {
   claim if fails { identical(self, old self) }
+  claim if succeeds { is_one_move(old @flow.network, @flow.network, from, to) }
   claim @flow.network.budget == old @flow.network.budget
+  claim @lesson == old @lesson and identical(@town, old @town)
+
+  // A move is refused only for want of width or of room, or because something is in the way.
+  spec is_clear = if to is :walkway(id) { old @obstacle_to(id) is none } else { true }
+  spec has_width = old @flow.network.held_by(from) > 0
+  claim succeeds == (from == to or (is_clear and has_width and not old @flow.network.is_full(to)))
 
   if from == to { return }
   if to is :walkway(id) and @obstacle_to(id) is some(obstacle) { fail obstacle }

@@ -19,7 +19,9 @@ pub type Flow {
   claim is_flow(@network, @loads) and delivered(@network, @loads) == @total
   claim is_cut(@network, @is_near) and cut_width(@network, @is_near) == @total
   claim every id in @marked {
-    id < @network.walkways.size and leads_out(@network, @is_near, id)
+    id < @network.walkways.size
+      and @network.walkways[id].width > 0
+      and leads_out(@network, @is_near, id)
   }
   claim every id, walkway in @network.walkways {
     if walkway.width > 0 and leads_out(@network, @is_near, id) { @marked.has(id) }
@@ -242,7 +244,9 @@ fn bring_one(network: Network, edit loads: List<Int>, id: Size, here: Size) {
 fn walkways_out(network: Network, is_near: [Bool]) -> List<Size> {
   proved require is_near.size == network.places.size
   claim every id in result {
-    id < network.walkways.size and leads_out(network, is_near, id)
+    id < network.walkways.size
+      and network.walkways[id].width > 0
+      and leads_out(network, is_near, id)
   }
 
   claim every id, walkway in network.walkways {

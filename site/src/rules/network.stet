@@ -45,21 +45,27 @@ pub fn Network.is_full(self, holder: Holder) -> Bool {
   holder is :walkway(id) and @walkways[id].width == max_width
 }
 
+// One holder has a unit less and the other has a unit more, and nothing else differs.
+pub spec fn is_one_move(before: Network, after: Network, from: Holder, to: Holder) -> Bool {
+  after.places == before.places
+    and after.budget == before.budget
+    and after.spare == before.spare + gain_of(:spare, from, to)
+    and after.walkways.size == before.walkways.size
+    and every id, walkway in before.walkways {
+      after.walkways[id].from == walkway.from
+        and after.walkways[id].to == walkway.to
+        and after.walkways[id].width == walkway.width + gain_of(:walkway(id), from, to)
+    }
+}
+
+spec fn gain_of(holder: Holder, from: Holder, to: Holder) -> Int {
+  Int(holder == to) - Int(holder == from)
+}
+
 // Moves one unit of width, and returns whether it could.
 pub fn Network.move_width(edit self, from: Holder, to: Holder) -> Bool {
   claim result == (from != to and old @held_by(from) > 0 and not old @is_full(to))
-  claim if not result { identical(self, old self) }
-  claim if result { @held_by(from) == old @held_by(from) - 1 }
-  claim if result { @held_by(to) == old @held_by(to) + 1 }
-  claim @budget == old @budget and @places == old @places
-  claim @walkways.size == old @walkways.size
-  claim every id, before in old @walkways {
-    @walkways[id].from == before.from and @walkways[id].to == before.to
-  }
-
-  claim every id, before in old @walkways {
-    from == :walkway(id) or to == :walkway(id) or @walkways[id].width == before.width
-  }
+  claim if result { is_one_move(old self, self, from, to) } else { identical(self, old self) }
 
   if from == to or @held_by(from) == 0 or @is_full(to) { return false }
   match from {
