@@ -120,6 +120,30 @@ pub fn Crowd.adapt_to(edit self, take network: Network) {
   require network.places.size == @queues.size, network.walkways.size == @walking.size
   claim @network == network and @origins == old @origins
 
+  // Everyone whose lane is still there stays on the same step of it.
+  claim every id, walkway in network.walkways {
+    is_trimmed((old @walking)[id], @walking[id], walkway.width)
+  }
+
+  // The others join the back of the queue where their walkway begins, and nobody else moves.
+  claim every place, queue in @queues {
+    queue
+      == (old @queues)[place]
+        + range_list(0, @walking.size).flat_map(id => sent_back(old @walking, network, id, place))
+  }
+
+  // Nobody skips ahead, since a queue grows only at the start of a walkway that was narrowed.
+  claim every place, queue in @queues {
+    queue == (old @queues)[place] or any id, walkway in network.walkways {
+      walkway.from == place and walkway.width < (old @network).walkways[id].width
+    }
+  }
+
+  // Nobody is taken off a walkway that wasn't narrowed.
+  claim every id, walkway in network.walkways {
+    if walkway.width >= (old @network).walkways[id].width { @walking[id] == (old @walking)[id] }
+  }
+
   for id, walkway in network.walkways {
     turn_back(edit @walking[id], walkway.width, edit @queues[walkway.from])
   }
@@ -127,7 +151,24 @@ pub fn Crowd.adapt_to(edit self, take network: Network) {
   @network = network
 }
 
+spec fn is_trimmed(before: [Row], after: [Row], width: Size) -> Bool {
+  after.size == before.size and every k, row in before { after[k] == row[..min(row.size, width)] }
+}
+
+spec fn outer_lanes(rows: [Row], width: Size) -> [Fan] {
+  rows.flat_map(row => row[min(row.size, width)..])
+}
+
+// The fans whom one walkway's new width sends back to a place.
+spec fn sent_back(walking: [List<Row>], network: Network, id: Int, place: Int) -> [Fan] {
+  require 0 <= id < walking.size, walking.size == network.walkways.size
+
+  walkway = network.walkways[id]
+  if walkway.from == place { outer_lanes(walking[id], walkway.width) } else { [] }
+}
+
 fn turn_back(edit rows: List<Row>, width: Size, edit queue: List<Fan>) {
+  claim is_trimmed(old rows, rows, width) and queue == old queue + outer_lanes(old rows, width)
   claim rows.size == old rows.size and every row in rows { row.size <= width }
   claim headcount(rows) + queue.size == headcount(old rows) + old queue.size
 

@@ -23,6 +23,15 @@ test "narrowing a walkway sends its outer lane back" {
   expect crowd.queues[0] == [6, 7, 8, 9, 2, 5]
 }
 
+test "closing the last walkway lets nobody in early, and leaves the one before it alone" {
+  var crowd = ten_fans()
+  for _ in 0..4 { crowd.beat([3, 1]) }
+  crowd.adapt_to(network_of([(0, 2, 4), (2, 6, 0)]))
+  expect crowd.walking == [[[6, 7, 8], [9]], [[]]]
+  expect crowd.queues[2] == [2, 3, 4, 5, 1]
+  expect crowd.queues[6] == [0]
+}
+
 test "the trains bring eighty thousand fans and no more" {
   var crowd = ten_fans()
   for _ in 0..80_000 { crowd.alight(1) }
