@@ -28,8 +28,16 @@ pub type Crowd {
   // As many fans are in town as have got off the trains.
   claim headcount(@queues) + @walking.sum(rows => headcount(rows)) == @origins.size
   claim @origins.size <= fan_count
+  // Each of those is in just one spot, so none is lost or swapped for a copy of another.
+  claim every fan: Fan {
+    sightings(@queues, fan) + @walking.sum(rows => sightings(rows, fan)) == Int(fan < @origins.size)
+  }
 
 spec fn headcount(groups: [List<Fan>]) -> Int { groups.sum(group => group.size) }
+
+spec fn sightings(groups: [List<Fan>], fan: Fan) -> Int {
+  groups.sum(group => group.count(it => it == fan))
+}
 
 // `lengths` says how many beats each walkway takes.
 pub fn Crowd.new(take network: Network, lengths: [Size]) -> Crowd {
@@ -61,6 +69,20 @@ spec fn exchange(before: Crowd, after: Crowd, id: Int, place: Int) -> Int {
     - (if walkway.from == place { rows[rows.size - 1].size } else { 0 })
 }
 
+// The fan is in this place's queue, or has just stepped from it onto one of the first few walkways.
+spec fn waits_or_leaves(crowd: Crowd, fan: Fan, place: Int, walkways: Int) -> Bool {
+  require 0 <= place < crowd.queues.size, walkways <= crowd.walking.size
+
+  crowd.queues[place].has(fan) or any id in 0..walkways { has_set_out(crowd, fan, place, id) }
+}
+
+spec fn has_set_out(crowd: Crowd, fan: Fan, place: Int, id: Int) -> Bool {
+  require 0 <= id < crowd.walking.size
+
+  rows = crowd.walking[id]
+  crowd.network.walkways[id].from == place and rows[rows.size - 1].has(fan)
+}
+
 // Everyone takes a step. `wanted` says how many fans each walkway should admit.
 pub fn Crowd.beat(edit self, wanted: [Size]) {
   require wanted.size == @walking.size
@@ -71,6 +93,15 @@ pub fn Crowd.beat(edit self, wanted: [Size]) {
     queue.size
       == (old @queues)[place].size
         + range_list(0, wanted.size).sum(id => exchange(old self, self, id, place))
+  }
+
+  // That's true of each fan by name, whether it has just stepped off or was already waiting.
+  claim every id, walkway in @network.walkways {
+    every fan in (old @walking)[id][0] { waits_or_leaves(self, fan, walkway.to, wanted.size) }
+  }
+
+  claim every place, queue in old @queues {
+    every fan in queue { waits_or_leaves(self, fan, place, wanted.size) }
   }
 
   // Every row moves up by one, with the same fans in it.
@@ -84,6 +115,16 @@ pub fn Crowd.beat(edit self, wanted: [Size]) {
       queue.size
         == (old @queues)[place].size
           + range_list(0, done).sum(id => exchange(old self, self, id, place))
+    }
+
+    invariant every id in 0..done {
+      every fan in (old @walking)[id][0] {
+        waits_or_leaves(self, fan, @network.walkways[id].to, done)
+      }
+    }
+
+    invariant every place, queue in old @queues {
+      every fan in queue { waits_or_leaves(self, fan, place, done) }
     }
 
     spec before = self
@@ -106,6 +147,11 @@ fn Crowd.advance(edit self, id: Size, wanted: Size) {
   claim every other, rows in @walking { other == id or rows == (old @walking)[other] }
   claim every place, queue in @queues {
     queue.size == (old @queues)[place].size + exchange(old self, self, id, place)
+  }
+
+  claim every fan in (old @walking)[id][0] { @queues[@network.walkways[id].to].has(fan) }
+  claim every place, queue in old @queues {
+    every fan in queue { @queues[place].has(fan) or has_set_out(self, fan, place, id) }
   }
 
   walkway = @network.walkways[id]
@@ -171,6 +217,10 @@ fn turn_back(edit rows: List<Row>, width: Size, edit queue: List<Fan>) {
   claim is_trimmed(old rows, rows, width) and queue == old queue + outer_lanes(old rows, width)
   claim rows.size == old rows.size and every row in rows { row.size <= width }
   claim headcount(rows) + queue.size == headcount(old rows) + old queue.size
+  claim every fan: Fan {
+    sightings(rows, fan) + queue.count(it => it == fan)
+      == sightings(old rows, fan) + (old queue).count(it => it == fan)
+  }
 
   for k in 0..rows.size {
     if rows[k].size <= width { continue }
