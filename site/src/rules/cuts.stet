@@ -76,6 +76,17 @@ pub spec fn cut_width(network: Network, is_near: [Bool]) -> Int {
   range_list(0, network.walkways.size).sum(id => counted_width(network, is_near, id))
 }
 
+// Any cut that's just as narrow has all of this one's near side, so it's no nearer the stations.
+pub spec fn is_nearest(network: Network, is_near: [Bool]) -> Bool {
+  require is_near.size == network.places.size
+
+  every other: List<Bool> {
+    if is_cut(network, other) and cut_width(network, other) == cut_width(network, is_near) {
+      every place in 0..is_near.size { other[place] or not is_near[place] }
+    }
+  }
+}
+
 // Every walkway out of the near side is full, and every walkway back into it is empty.
 pub spec fn is_tight(network: Network, loads: [Int], is_near: [Bool]) -> Bool {
   require loads.size == network.walkways.size, is_near.size == network.places.size
@@ -142,4 +153,28 @@ pub proof fn no_flow_exceeds_a_cut(network: Network, loads: [Int], is_near: [Boo
     id => far_share(network, loads, is_near, id, is_near.size),
     id => counted_width(network, is_near, id),
   )
+}
+
+pub proof fn a_cut_that_equals_a_flow_is_tight(network: Network, loads: [Int], is_near: [Bool]) {
+  require is_flow(network, loads), is_cut(network, is_near)
+  require delivered(network, loads) == cut_width(network, is_near)
+  claim is_tight(network, loads, is_near)
+
+  far_side_gains(network, loads, is_near, is_near.size)
+  no_walkway_has_slack(network, loads, is_near, loads.size)
+}
+
+// No walkway adds more than it counts for. So if the sums are equal, none adds less either.
+proof fn no_walkway_has_slack(network: Network, loads: [Int], is_near: [Bool], walkways: Int) {
+  require fits(network, loads), is_cut(network, is_near), 0 <= walkways <= loads.size
+
+  spec added =
+    range_list(0, walkways).sum(id => far_share(network, loads, is_near, id, is_near.size))
+  spec counted = range_list(0, walkways).sum(id => counted_width(network, is_near, id))
+  claim added <= counted
+  claim added < counted or every id in 0..walkways {
+    far_share(network, loads, is_near, id, is_near.size) == counted_width(network, is_near, id)
+  }
+
+  if walkways > 0 { no_walkway_has_slack(network, loads, is_near, walkways - 1) }
 }

@@ -2,8 +2,8 @@
 // looking for a way to get one more fan through. Once there's none, the places that it could still
 // reach are the near side of the cut.
 import ./cuts {
-  counted_width, cut_width, delivered, fits, gain, is_cut, is_flow, is_tight, leads_out, share,
-  stadium_gain,
+  counted_width, cut_width, delivered, fits, gain, is_cut, is_flow, is_nearest, is_tight, leads_out,
+  share, stadium_gain,
 }
 import ./network { Network, Walkway }
 
@@ -18,6 +18,7 @@ pub type Flow {
 }
   claim is_flow(@network, @loads) and delivered(@network, @loads) == @total
   claim is_cut(@network, @is_near) and cut_width(@network, @is_near) == @total
+  claim is_nearest(@network, @is_near)
   claim every id in @marked {
     id < @network.walkways.size
       and @network.walkways[id].width > 0
@@ -69,6 +70,7 @@ pub fn Flow.new(take network: Network) -> Flow {
     marked = walkways_out(network, is_near)
     total = marked.sum(id => network.walkways[id].width)
     proof cuts.no_flow_exceeds_a_cut(network, loads, is_near)
+    proof reaches_the_nearest_cut(network, loads, search)
     return Flow { network, loads, total, is_near, marked }
   }
 }
@@ -112,6 +114,42 @@ spec fn is_sound(network: Network, loads: [Int], search: Search) -> Bool {
       } else {
         not search.is_reached[place] or has_way_in(network, loads, search, place)
       }
+  }
+}
+
+// A cut that ties with the search's is tight too, so the search never got past it.
+proof fn reaches_the_nearest_cut(network: Network, loads: [Int], search: Search) {
+  require is_flow(network, loads), is_sound(network, loads, search)
+  require cut_width(network, search.is_reached) == delivered(network, loads)
+  claim is_nearest(network, search.is_reached)
+
+  prove every other: List<Bool> {
+    if is_cut(network, other) and cut_width(network, other) == delivered(network, loads) {
+      every place in 0..other.size { other[place] or not search.is_reached[place] }
+    }
+  } by {
+    cuts.a_cut_that_equals_a_flow_is_tight(network, loads, other)
+    prove every place in 0..other.size { other[place] or not search.is_reached[place] } by {
+      no_trail_crosses(network, loads, search, other, place)
+    }
+  }
+}
+
+proof fn no_trail_crosses(
+  network: Network,
+  loads: [Int],
+  search: Search,
+  cut: [Bool],
+  place: Size,
+) {
+  require is_sound(network, loads, search), is_cut(network, cut), is_tight(network, loads, cut)
+  require place < network.places.size
+  claim cut[place] or not search.is_reached[place]
+  decreases search.steps[place]
+
+  if search.is_reached[place] and network.places[place] != :station {
+    before = other_end(network.walkways[search.way_in[place]], place)
+    no_trail_crosses(network, loads, search, cut, before)
   }
 }
 

@@ -1,4 +1,5 @@
-import ./samples { Link, network_of }
+import ./network { Width }
+import ./samples { Link, Place, network_of }
 
 test "the narrowest place needn't be at either end" {
   flow = Flow(network_of([(0, 2, 9), (1, 2, 9), (2, 3, 3), (2, 4, 2), (3, 6, 8), (4, 6, 8)]))
@@ -27,17 +28,28 @@ test "with no way through, nothing flows and nothing is marked" {
   expect Flow(network_of([])).total == 0
 }
 
-test "the flow equals the least cut, as found by trying them all" (links: List<Link>) {
-  var least = Int.max_value()
-  for junctions in 0..16 {
-    // There's a bit for each place on the near side, and the stations have the lowest two.
-    near = (junctions << 2) | 3
-    width = links.sum(((from, to, width)) => {
-      if (near >> from) & 1 == 1 and (near >> to) & 1 == 0 { width } else { 0 }
+// Tries every cut, and takes the narrowest. Of those that tie, it takes the smallest near side.
+fn expect_the_nearest_least_cut(links: [Link]) {
+  // There's a bit for each place on the near side, and the stations have the lowest two.
+  cuts = List.filled_by(16, junctions => {
+    is_near = List.filled_by(7, place => (((junctions << 2) | 3) >> place) & 1 == 1)
+    crossed = List.filled_by(links.size, id => Size(id)).filter(id => {
+      (from, to, width) = links[id]
+      width > 0 and is_near[from] and not is_near[to]
     })
 
-    least = min(least, width)
-  }
+    (crossed.sum(id => links[id].2), is_near, crossed)
+  })
 
-  expect Flow(network_of(links)).total == least
+  flow = Flow(network_of(links))
+  expect cuts.min_by(((width, is_near, _)) => (width, is_near.count(it => it)))
+    == (flow.total, flow.is_near, flow.marked)
+}
+
+test "the flow equals the least cut, as found by trying them all" (links: List<Link>) {
+  expect_the_nearest_least_cut(links)
+}
+
+test "where equal widths make many cuts tie, the nearest is marked" (ends: [(Place, Place); 16]) {
+  expect_the_nearest_least_cut(ends.map(((from, to)) => (from, to, Width(1))))
 }
