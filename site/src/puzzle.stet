@@ -1,8 +1,9 @@
 // A town as a student has changed it, and the moves that they may make.
 import shading { Vec2 }
+import ./geometry { Segment }
 import ./lessons { Lesson }
 import ./rules/flow { Flow }
-import ./rules/network { Holder, is_one_move }
+import ./rules/network { Holder, Network, Walkway, is_one_move }
 import ./town { Town, lane_width, reach }
 
 pub table Refusal | reason: Str {
@@ -20,9 +21,28 @@ pub table Refusal | reason: Str {
 // The town keeps the widths that it began with, and the flow's network has them as they are now.
 pub type Puzzle { pub readonly lesson: Lesson, pub readonly town: Town, pub readonly flow: Flow }
   claim @flow.network.budget == @town.network.budget
+  claim is_untangled(@town.paths, @flow.network.walkways)
+
+// No two open walkways cross, or run against each other.
+fn is_untangled(paths: [Segment], walkways: [Walkway]) -> Bool {
+  paths.size == walkways.size
+    and every id, walkway in walkways { walkway.width == 0 or has_clear_way(paths, walkways, id) }
+}
+
+fn has_clear_way(paths: [Segment], walkways: [Walkway], id: Size) -> Bool {
+  require paths.size == walkways.size, id < walkways.size
+
+  every other, walkway in walkways {
+    is_oncoming = (walkway.from, walkway.to) == (walkways[id].to, walkways[id].from)
+    other == id or walkway.width == 0 or not (is_oncoming or paths[other].crosses(paths[id]))
+  }
+}
 
 pub fn Puzzle.new(lesson: Lesson) -> Puzzle {
+  claim result.lesson == lesson and result.flow.network == result.town.network
+
   town = lesson.town()
+  if not is_untangled(town.paths, town.network.walkways) { panic("this town's walkways clash") }
   Puzzle { lesson, flow: Flow(town.network), town }
 }
 
@@ -53,9 +73,11 @@ pub fn Puzzle.walkway_at(self, point: Vec2, slack: F32) -> Size? {
 
 // Why a walkway can't be open, if it can't.
 pub fn Puzzle.obstacle_to(self, id: Size) -> Refusal? {
+  claim (result is none) == has_clear_way(@town.paths, @flow.network.walkways, id)
+
   wanted = @flow.network.walkways[id]
   for other, walkway in @flow.network.walkways {
-    if walkway.width == 0 { continue }
+    if other == id or walkway.width == 0 { continue }
     if walkway.from == wanted.to and walkway.to == wanted.from { return :oncoming }
     if @town.paths[other].crosses(@town.paths[id]) { return :crossing }
   }
@@ -83,7 +105,23 @@ pub fn Puzzle.move(edit self, from: Holder, to: Holder) fails Refusal {
     fail if from == :spare { Refusal.nothing_spare } else { Refusal.already_closed }
   }
 
+  proof a_clear_way_keeps_it_untangled(@town.paths, @flow.network, network, from, to)
   @flow = Flow(network)
+}
+
+proof fn a_clear_way_keeps_it_untangled(
+  paths: [Segment],
+  before: Network,
+  after: Network,
+  from: Holder,
+  to: Holder,
+) {
+  require is_untangled(paths, before.walkways), is_one_move(before, after, from, to)
+  require if to is :walkway(id) {
+    id < paths.size and has_clear_way(paths, before.walkways, id)
+  }
+
+  claim is_untangled(paths, after.walkways)
 }
 
 // The walkway that a stroke from one place to another would draw, or widen if it's already there.

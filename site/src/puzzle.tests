@@ -1,4 +1,7 @@
+import random
+import ./geometry { meet_midway }
 import ./names { place, walkway }
+import ./student { play_at_random }
 
 fn draw(edit puzzle: Puzzle, from: Str, to: Str) {
   puzzle.move(:spare, :walkway(puzzle.walkway_to_draw(place(puzzle, from), place(puzzle, to))))
@@ -35,4 +38,25 @@ test "a walkway can be drawn across another only once that's closed" {
   expect draw(edit puzzle, "Quay", "Chapel") fails Refusal.crossing
   puzzle.move(:walkway(walkway(puzzle, "Mill", "Statue")), :spare)
   draw(edit puzzle, "Quay", "Chapel")
+}
+
+test "after any run of moves, no two open walkways cross or run against each other" (seed: u16) {
+  var rng = random.new(seed), puzzle = Puzzle(each(Lesson.all))
+  for _ in 0..10 {
+    play_at_random(edit puzzle, edit rng, 20)
+    (open, paths) = (puzzle.open_walkways(), puzzle.town.paths)
+    for id in open {
+      (from, to) = (puzzle.flow.network.walkways[id].from, puzzle.flow.network.walkways[id].to)
+      expect not open.any(other => meet_midway(paths[id], paths[other]))
+      expect not open.any(other => puzzle.town.walkway_between(to, from) == other)
+    }
+  }
+}
+
+test "width can't be moved straight onto a walkway that couldn't be drawn" {
+  var puzzle = Puzzle(:riverside)
+  draw(edit puzzle, "Mill", "Statue")
+  (across, back) = (walkway(puzzle, "Quay", "Chapel"), walkway(puzzle, "Statue", "Mill"))
+  expect puzzle.move(:spare, :walkway(across)) fails Refusal.crossing
+  expect puzzle.move(:spare, :walkway(back)) fails Refusal.oncoming
 }
