@@ -134,6 +134,23 @@ test "moving width makes the line leap, and keeps the budget" {
   expect town.equation() == "4+2+3+3+2+3=17"
 }
 
+test "the crowd walks on the widths shown, after a move, an undo, a fresh start or another town" {
+  set_time_limit(8m)
+  town = visit().go_to(:village)
+  town.tab.click("Fast")
+  for _ in 0..2 { town.tab.press_in("Market to Church", "-") }
+  expect town.once_settled() == ("1+2+4=7", "7 got in")
+  town.tab.click("Undo")
+  expect town.once_settled() == ("2+2+4=8", "8 got in")
+  town.tab.click("Start over")
+  expect town.once_settled() == ("3+2+4=9", "9 got in")
+  town.tab.click("Undo")
+  town.tab.click("One Bridge")
+  expect town.once_settled() == ("12=12", "12 got in")
+  town.tab.click("Village")
+  expect town.once_settled() == ("2+2+4=8", "8 got in")
+}
+
 test "a stroke shows where it may go, and fans take the walkway that it draws" {
   set_time_limit(8m)
   town = visit()

@@ -1,4 +1,3 @@
-import shading { vec2 }
 import ./lessons { Lesson }
 
 // Whether two paths meet away from their ends, found by solving for where their lines meet. The

@@ -13,12 +13,22 @@ pub type MatchDay {
   pub readonly arriving: Int = 0,
 }
 
+// The crowd walks on the puzzle's widths, and is directed by the puzzle's flow.
+pub spec fn MatchDay.follows(self, puzzle: Puzzle) -> Bool {
+  @crowd.network == puzzle.flow.network
+    and @stewards == Stewards(puzzle.flow, puzzle.town.lengths())
+}
+
 pub fn MatchDay.new(puzzle: Puzzle) -> MatchDay {
+  claim result.follows(puzzle)
+
   lengths = puzzle.town.lengths()
   MatchDay { crowd: Crowd(puzzle.flow.network, lengths), stewards: Stewards(puzzle.flow, lengths) }
 }
 
 pub fn MatchDay.reroute(edit self, puzzle: Puzzle) {
+  claim @follows(puzzle)
+
   @crowd.adapt_to(puzzle.flow.network)
   @stewards = Stewards(puzzle.flow, puzzle.town.lengths())
 }
@@ -31,6 +41,8 @@ pub fn MatchDay.stranded(self) -> Int { @stewards.stranded(@crowd) }
 
 // The count of beats stops when the last fan is in.
 pub fn MatchDay.pass(edit self, beats: F32) {
+  claim @crowd.network == old @crowd.network and @stewards == old @stewards
+
   @partial += beats
   while @partial >= 1 {
     @partial -= 1

@@ -60,6 +60,12 @@ pub fn Visit.drag(self, from: (F32, F32), to: (F32, F32)) {
 
 pub fn Visit.equation(self) -> Text { @tab.texts(css(".equation > *")).join("") }
 
+// The line's sum and the arrivals, after 480 beats at the fast pace.
+pub fn Visit.once_settled(self) -> (Text, Text) {
+  wait(3s)
+  (@equation(), @tab.texts(css(".arriving"))[0])
+}
+
 pub fn Visit.budget(self) -> Text { @tab.texts(css(".budget p"))[0] }
 
 pub fn Visit.remark(self) -> Text { @tab.texts(css(".remark"))[0] }

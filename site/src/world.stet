@@ -45,8 +45,16 @@ pub type World {
   time: F64 = 0.0,
   timetable: F64 = 0.0,
 }
+  // The crowd that's drawn walks on the walkways that are drawn.
+  claim @day.follows(@puzzle)
+
+pub spec fn World.shows(self, puzzle: Puzzle) -> Bool {
+  @puzzle.lesson == puzzle.lesson and @puzzle.flow.network == puzzle.flow.network
+}
 
 pub fn World.new(take puzzle: Puzzle) -> World {
+  claim result.shows(puzzle)
+
   var world = World {
     decks: puzzle.town.paths.map(path => Deck { path }),
     plazas: plazas.all_in(puzzle.town),
@@ -66,6 +74,9 @@ pub fn World.new(take puzzle: Puzzle) -> World {
 }
 
 pub fn World.follow(edit self, puzzle: Puzzle, hand: Hand) {
+  // This holds however the puzzle came about: by a move, an undo, a fresh start or another town.
+  claim @shows(puzzle)
+
   @hand = hand
   if puzzle.lesson != @puzzle.lesson {
     self = World(puzzle)
@@ -79,6 +90,8 @@ pub fn World.follow(edit self, puzzle: Puzzle, hand: Hand) {
 }
 
 pub fn World.step(edit self, seconds: F32, beats: F32) {
+  claim identical(@puzzle, old @puzzle)
+
   @time += seconds
   @timetable = (@timetable + beats) % railways.beats_between_trains
   @move_crowd(beats, seconds)
