@@ -27,6 +27,17 @@ test "the line crosses the marked walkways, and no bridge" {
   expect not is_line(town.color(84.5, 41.5)) and not is_line(town.color(85.5, 15))
 }
 
+test "the line has a gap at each walkway that crosses it backward" {
+  set_time_limit(8m)
+  town = visit().go_to(:wrong_way)
+  town.look()
+  expect is_line(town.color(27.5, 33)) and is_line(town.color(109, 29))
+  expect town.colors_along((60, 24.5), (60, 26.5)).any(is_line)
+  for (x, y) in [(F32(42.5), F32(27.5)), (75.5, 25.5), (76.5, 58.5)] {
+    expect not town.colors_along((x, y - 1), (x, y + 1)).any(is_line)
+  }
+}
+
 test "fans wear their station's color, and jam only behind the line" {
   set_time_limit(8m)
   town = visit()

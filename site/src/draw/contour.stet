@@ -83,19 +83,22 @@ fn height_at(point: Vec2, slopes: [Slope], stadium: Vec2) -> Vec2 {
   sum / weight
 }
 
-// The line fades out beyond the town, and has a gap wherever a walkway crosses it backward.
+// The line fades out beyond the town, and has a gap wherever a walkway crosses it backward. A
+// marked walkway can run close beside one of those, so there's no gap where a marked one is the
+// nearest.
 fn strength_at(point: Vec2, slopes: [Slope]) -> F32 {
-  var nearest: F32 = 1000, gap: F32 = 0
+  var nearest: F32 = 1000, nearest_marked: F32 = 1000, gap: F32 = 0
   for slope in slopes {
     distance = slope.path.distance_to(point)
+    rise = slope.end_height.x - slope.start_height.x
     nearest = min(nearest, distance)
-    gap = max(
-      gap,
-      saturate(slope.start_height.x - slope.end_height.x) * smoothstep(6, 2.5, distance),
-    )
+    gap = max(gap, saturate(-rise) * smoothstep(6, 2.5, distance))
+
+    // A walkway that isn't marked counts as a pace farther off, so nothing jumps during a leap.
+    nearest_marked = min(nearest_marked, distance + saturate(1 - rise))
   }
 
-  smoothstep(70, 40, nearest) * (1 - gap)
+  smoothstep(70, 40, nearest) * (1 - gap * smoothstep(0, 1, nearest_marked - nearest))
 }
 
 // A map of how far each point is from the line (r) and from the last one (g), and of the line's
