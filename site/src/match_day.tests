@@ -1,6 +1,7 @@
 import random
 import ./lessons { Lesson }
 import ./names { walkway }
+import ./student { play_at_random }
 
 test "each town's crowd arrives at its greatest flow, and all of it gets in" {
   puzzle = Puzzle(each(Lesson.all))
@@ -23,6 +24,54 @@ test "the crowd takes up a wider way" {
   day.reroute(puzzle)
   day.pass(600)
   expect day.arriving == 10
+}
+
+// How long a settled crowd takes to arrive at a new flow on every beat. It's watched for a good
+// while after that, since a jam that's draining can match the flow by chance.
+fn beats_to_catch_up(changed: Puzzle, watched: Int) -> Int {
+  var day = MatchDay(Puzzle(changed.lesson)), last_miss = 0
+  day.pass(1000)
+  day.reroute(changed)
+  for beat in 1..=watched {
+    day.pass(1)
+    if day.arriving != changed.flow.total { last_miss = beat }
+  }
+
+  last_miss
+}
+
+test "the crowd catches up within 600 beats of a first move onto the line or off it" {
+  var puzzle = Puzzle(each(Lesson.all))
+  marked = each(puzzle.flow.marked)
+  roomiest = puzzle.open_walkways().max_by(id => puzzle.width_of(id) - puzzle.flow.loads[id])
+    else panic("the town has no walkways")
+  (from, to) = each((marked, roomiest), (roomiest, marked))
+  puzzle.move(:walkway(from), :walkway(to)) catch :too_wide { return }
+  expect beats_to_catch_up(puzzle, 1200) <= 600
+}
+
+// These runs are a sample. There's no known limit for all of them, and some take over 3,000 beats.
+test "the crowd catches up with a run of moves too, though that can take much longer" {
+  var puzzle = Puzzle(each(Lesson.all)), rng = random.new(each(0..8))
+  play_at_random(edit puzzle, edit rng, 60)
+  expect beats_to_catch_up(puzzle, 2400) <= 1800
+}
+
+test "the evening doesn't end without the fans who are cut off" {
+  var puzzle = Puzzle(:village), day = MatchDay(Puzzle(:village))
+  day.pass(600)
+  for _ in 0..4 {
+    puzzle.move(:walkway(walkway(puzzle, "Lower", "Pond")), :spare)
+  }
+
+  day.reroute(puzzle)
+  day.pass(20_000)
+  expect day.crowd.on_trains() == 0 and not day.is_full()
+  expect day.inside() + day.stranded() == 80_000
+
+  day.reroute(Puzzle(:village))
+  day.pass(1000)
+  expect day.is_full()
 }
 
 test "whatever a student does, each fan ends up inside or cut off, and just once" {
