@@ -162,6 +162,20 @@ test "the crowd walks on the widths shown, after a move, an undo, a fresh start 
   expect town.once_settled() == ("2+2+4=8", "8 got in")
 }
 
+test "with the only bridge closed, nothing is marked and those who are cut off are counted" {
+  set_time_limit(8m)
+  town = visit().go_to(:one_bridge)
+  expect town.tab.count(css(".attendance em")) == 0
+  town.tab.click("Fast")
+  wait(400ms)
+  for _ in 0..12 { town.tab.press_in("Quay to Statue", "-") }
+  expect town.remark() == "There's no way through to the stadium, so everyone waits."
+  expect town.budget() == "18 spare + 77 built = 95"
+  expect town.tab.count(css(".walkway.marked")) == 0
+  expect town.once_settled() == ("0", "0 got in")
+  expect town.tab.texts(css(".attendance em")) is [count] and count.contains("cut off")
+}
+
 test "a stroke shows where it may go, and fans take the walkway that it draws" {
   set_time_limit(8m)
   town = visit()
