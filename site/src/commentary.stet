@@ -22,6 +22,9 @@ pub fn describe(before: Puzzle, after: Puzzle, from: Holder, to: Holder) -> Text
 
   if after.flow.is_near == before.flow.is_near {
     "Up to {rate}. The line stays where it is, since nowhere else is narrower."
+  } else if after.flow.marked.all(id => leads_out(before, :walkway(id))) {
+    // A dead end can change sides without changing which walkways are marked.
+    "Up to {rate}, and the same narrow place still holds the crowd back."
   } else {
     "Up to {rate}, and the line has leapt to another narrow place."
   }

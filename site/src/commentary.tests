@@ -1,4 +1,7 @@
+import random
+import ./lessons { Lesson }
 import ./names { walkway }
+import ./student { play_at_random }
 
 fn play(edit puzzle: Puzzle, from: Holder, to: Holder) -> Text {
   before = copy puzzle
@@ -17,4 +20,65 @@ test "each kind of move in the village is explained" {
   expect play(edit puzzle, :spare, church).starts_with("Up to 9 a beat. The line stays")
   expect play(edit puzzle, church, pond).starts_with("Still 9 a beat. Moving width along the line")
   expect play(edit puzzle, :spare, pond).starts_with("Still 9 a beat. Another set")
+}
+
+test "the goal is announced once, as it's reached" {
+  var puzzle = Puzzle(:village)
+  church: Holder = :walkway(walkway(puzzle, "Market", "Church"))
+  pond: Holder = :walkway(walkway(puzzle, "Lower", "Pond"))
+  orchard: Holder = :walkway(walkway(puzzle, "Pond", "Orchard"))
+  upper: Holder = :walkway(walkway(puzzle, "Upper", "Market"))
+  gate: Holder = :walkway(walkway(puzzle, "Orchard", "Stadium"))
+  for to in [church, church, pond] { expect play(edit puzzle, :spare, to).starts_with("Up to") }
+  expect play(edit puzzle, gate, orchard).starts_with("Still 12 a beat.")
+  expect play(edit puzzle, upper, pond) == "That's the goal: 13 a beat, on the same budget!"
+  expect not describe(puzzle, puzzle, upper, pond).contains("goal")
+}
+
+test "the line isn't said to leap when only a dead end changes sides" {
+  var puzzle = Puzzle(:village)
+  church: Holder = :walkway(walkway(puzzle, "Market", "Church"))
+  pond: Holder = :walkway(walkway(puzzle, "Market", "Pond"))
+  for _ in 0..5 {
+    puzzle.move(:walkway(walkway(puzzle, "Church", "Stadium")), :spare)
+  }
+
+  for _ in 0..2 { puzzle.move(church, :spare) }
+  expect play(edit puzzle, church, pond).starts_with("Up to 7 a beat, and the same narrow place")
+}
+
+test "the line is said to leap when other walkways are marked" {
+  var puzzle = Puzzle(:village)
+  pond: Holder = :walkway(walkway(puzzle, "Market", "Pond"))
+  for _ in 0..2 {
+    puzzle.move(:walkway(walkway(puzzle, "Upper", "Market")), :spare)
+  }
+
+  expect play(edit puzzle, :spare, pond).starts_with("Up to 10 a beat, and the line has leapt")
+}
+
+test "a remark has the new flow, and says that the line has leapt only if it has" (seed: u16) {
+  var rng = random.new(seed), puzzle = Puzzle(each(Lesson.all))
+  play_at_random(edit puzzle, edit rng, each(0, 200))
+  for _ in 0..20 {
+    before = copy puzzle.flow
+    from = rng.choice(puzzle.open_walkways()) else panic("the budget has gone")
+    to = rng.choice(if rng.chance(0.5) { before.marked } else { puzzle.open_walkways() })
+      else return
+    remark = play(edit puzzle, :walkway(from), :walkway(to)) catch :too_wide { continue }
+    after = puzzle.flow
+    if after.total == 0 or remark.contains("goal") { continue }
+    trend = if after.total > before.total {
+      "Up to"
+    } else if after.total < before.total {
+      "Down to"
+    } else {
+      "Still"
+    }
+
+    expect remark.starts_with("{trend} {after.total} a beat")
+    if remark.contains("has leapt") { expect after.marked != before.marked }
+    if remark.contains("The line stays") { expect after.is_near == before.is_near }
+    if remark.contains("wasn't what held") { expect not before.marked.has(to) }
+  }
 }
