@@ -60,3 +60,13 @@ test "width can't be moved straight onto a walkway that couldn't be drawn" {
   expect puzzle.move(:spare, :walkway(across)) fails Refusal.crossing
   expect puzzle.move(:spare, :walkway(back)) fails Refusal.oncoming
 }
+
+test "the flow sends nobody round the ring from Cross by Tower and Library back to Cross" {
+  var puzzle = Puzzle(:wrong_way)
+  puzzle.move(:walkway(walkway(puzzle, "Cross", "Circus")), :spare)
+  puzzle.move(:walkway(walkway(puzzle, "Arcade", "Stadium")), :spare)
+  draw(edit puzzle, "Vale", "Cross")
+  draw(edit puzzle, "Library", "Cross")
+  ring = [("Cross", "Tower"), ("Tower", "Library"), ("Library", "Cross")]
+  expect ring.map(((from, to)) => puzzle.flow.loads[walkway(puzzle, from, to)]).has(0)
+}
