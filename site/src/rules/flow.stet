@@ -5,6 +5,7 @@ import ./cuts {
   counted_width, cut_width, delivered, fits, gain, is_cut, is_flow, is_nearest, is_tight, leads_out,
   share, stadium_gain,
 }
+import ./loops { has_no_loop }
 import ./network { Network, Walkway }
 
 // `loads` says how many fans each walkway carries in a beat, and `total` how many get through.
@@ -17,6 +18,8 @@ pub type Flow {
   pub readonly marked: List<Size>,
 }
   claim is_flow(@network, @loads) and delivered(@network, @loads) == @total
+  // Nobody who follows the loads comes back to a place that they've left.
+  claim has_no_loop(@network, @loads)
   claim is_cut(@network, @is_near) and cut_width(@network, @is_near) == @total
   claim is_nearest(@network, @is_near)
   claim every id in @marked {

@@ -1,3 +1,5 @@
+import graph
+import random
 import ./network { Width }
 import ./samples { Link, Place, network_of }
 
@@ -52,4 +54,21 @@ test "the flow equals the least cut, as found by trying them all" (links: List<L
 
 test "where equal widths make many cuts tie, the nearest is marked" (ends: [(Place, Place); 16]) {
   expect_the_nearest_least_cut(ends.map(((from, to)) => (from, to, Width(1))))
+}
+
+// Few networks tempt the search into a loop, so each run tries a good many.
+test "the walkways that carry fans never form a loop" (seed: u16) {
+  var rng = random.new(seed)
+  for _ in 0..50 {
+    links =
+      List.filled_by(20, _ => (Place(rng.below(7)), Place(rng.below(7)), Width(rng.below(13))))
+    flow = Flow(network_of(links))
+    var used = List<(Int, Int)>()
+    for id, (from, to, _) in links {
+      if flow.loads[id] > 0 { used.push((from, to)) }
+    }
+
+    ways = graph.Graph.from_edges(7, used) else panic("a walkway has no end")
+    expect ways.reverse_toposort() succeeds
+  }
 }
