@@ -5,7 +5,7 @@ import ./cuts {
   counted_width, cut_width, delivered, fits, gain, is_cut, is_flow, is_nearest, is_tight, leads_out,
   share, stadium_gain,
 }
-import ./loops { has_no_loop }
+import ./loops { has_no_loop, is_loop, is_never_entered }
 import ./network { Network, Walkway }
 
 // `loads` says how many fans each walkway carries in a beat, and `total` how many get through.
@@ -59,12 +59,14 @@ pub fn Flow.new(take network: Network) -> Flow {
   var loads = List.filled(network.walkways.size, 0)
   loop {
     // The loads are a proper flow after every round, and not only at the end.
-    invariant is_flow(network, loads)
+    invariant is_flow(network, loads) and has_no_loop(network, loads)
     decreases cut_width(network, stations) - delivered(network, loads)
 
     search = explore(network, loads)
     if reached_stadium(network, search.is_reached) is some(stadium) {
+      spec before = loads
       send_one_more(network, edit loads, search, stadium)
+      proof makes_no_loop(network, before, loads, search)
       proof cuts.no_flow_exceeds_a_cut(network, loads, stations)
       continue
     }
@@ -79,7 +81,7 @@ pub fn Flow.new(take network: Network) -> Flow {
 }
 
 // The places that one more fan could get to. For each, `way_in` is the walkway that the search came
-// by, and `steps` is how many it took from a station.
+// by, and `steps` is how many places had been reached by then, or 0 for a station.
 data Search { is_reached: List<Bool>, way_in: List<Size>, steps: List<Int> }
 
 // One more fan can go along a walkway that has room. One can also go against a walkway that's in
@@ -156,9 +158,73 @@ proof fn no_trail_crosses(
   }
 }
 
+spec fn was_reached_within(search: Search, place: Int, steps: Int) -> Bool {
+  require 0 <= place < search.steps.size, search.is_reached.size == search.steps.size
+
+  search.is_reached[place] and search.steps[place] < steps
+}
+
+// The search took an unused walkway only when no used one led into the places that it had reached.
+spec fn goes_back_first(network: Network, loads: [Int], search: Search) -> Bool {
+  require is_sound(network, loads, search)
+
+  every place, kind in network.places {
+    if kind != :station and search.is_reached[place] and loads[search.way_in[place]] == 0 {
+      every id, walkway in network.walkways {
+        if loads[id] > 0 and was_reached_within(search, walkway.to, search.steps[place]) {
+          was_reached_within(search, walkway.from, search.steps[place])
+        }
+      }
+    }
+  }
+}
+
+// Each walkway that has come into use is the one that the search took to its end.
+spec fn opens_only_the_trail(
+  network: Network,
+  before: [Int],
+  after: [Int],
+  search: Search,
+) -> Bool {
+  require is_sound(network, before, search), after.size == before.size
+
+  every id, walkway in network.walkways {
+    if before[id] == 0 and after[id] > 0 {
+      network.places[walkway.to] != :station
+        and search.is_reached[walkway.to]
+        and search.way_in[walkway.to] == id
+    }
+  }
+}
+
+// A new loop would need a newly used walkway. But that leaves the places that the search had
+// reached by then, and nobody walks back into those.
+proof fn makes_no_loop(network: Network, before: [Int], after: [Int], search: Search) {
+  require is_sound(network, before, search), goes_back_first(network, before, search)
+  require after.size == before.size, opens_only_the_trail(network, before, after, search)
+  require has_no_loop(network, before)
+  claim has_no_loop(network, after)
+
+  prove every route: List<Size> { not is_loop(network, after, route) } by {
+    if is_loop(network, after, route) {
+      prove every k in 0..route.size { before[route[k]] > 0 } by {
+        if before[route[k]] == 0 {
+          steps = search.steps[network.walkways[route[k]].to]
+          earlier = range_list(0, network.places.size)
+            .map(place => was_reached_within(search, place, steps))
+          loops.no_loop_leaves(network, after, earlier, route, k)
+        }
+      }
+
+      prove is_loop(network, before, route)
+    }
+  }
+}
+
 fn explore(network: Network, loads: [Int]) -> Search {
   proved require fits(network, loads)
   claim is_sound(network, loads, result) and is_tight(network, loads, result.is_reached)
+  claim goes_back_first(network, loads, result)
 
   var search = Search {
     is_reached: network.places.map(kind => kind == :station),
@@ -167,15 +233,15 @@ fn explore(network: Network, loads: [Int]) -> Search {
   }
 
   loop {
-    // Each round reaches one more place, by a trail that's no longer than the count of those.
-    invariant is_sound(network, loads, search)
+    // Each round reaches one more place.
+    invariant is_sound(network, loads, search) and goes_back_first(network, loads, search)
     invariant every steps in search.steps { steps <= search.is_reached.count(it => it) }
     decreases search.is_reached.count(it => not it)
 
     (id, place) = easiest_step(network, loads, search.is_reached) else return search
     search.is_reached[place] = true
     search.way_in[place] = id
-    search.steps[place] = search.steps[other_end(network.walkways[id], place)] + 1
+    search.steps[place] = search.is_reached.count(it => it)
   }
 }
 
@@ -188,8 +254,8 @@ spec fn is_step(network: Network, loads: [Int], is_reached: [Bool], id: Size, pl
     and not is_reached[place]
 }
 
-// A walkway that leads to a new place, and that place. Any would do, but choosing the least crowded
-// spreads the fans over the whole town.
+// A walkway that leads to a new place, and that place. Going against one comes first, which keeps
+// loops out of the flow. After that, choosing the least crowded spreads the fans over the town.
 fn easiest_step(network: Network, loads: [Int], is_reached: [Bool]) -> (Size, Size)? {
   proved require fits(network, loads), is_reached.size == network.places.size
   claim if result is some((id, place)) {
@@ -198,12 +264,17 @@ fn easiest_step(network: Network, loads: [Int], is_reached: [Bool]) -> (Size, Si
     is_tight(network, loads, is_reached)
   }
 
+  claim if result is some((id, _)) and loads[id] == 0 {
+    is_never_entered(network, loads, is_reached)
+  }
+
   var easiest: (Size, Size)? = none, most_ease = 0
   for id, walkway in network.walkways {
     if is_reached[walkway.from] == is_reached[walkway.to] { continue }
     place = if is_reached[walkway.from] { walkway.to } else { walkway.from }
     room = room_toward(walkway, loads[id], place)
     if room == 0 { continue }
+    if place == walkway.from { return (id, place) }
     ease = 100 * room / walkway.width
     if easiest is none or ease > most_ease { (easiest, most_ease) = ((id, place), ease) }
   }
@@ -227,7 +298,7 @@ spec fn one_if(condition: Bool) -> Int {
 fn send_one_more(network: Network, edit loads: List<Int>, search: Search, stadium: Size) {
   proved require is_flow(network, loads), is_sound(network, loads, search)
   proved require network.places.get(stadium) == :stadium and search.is_reached[stadium]
-  claim is_flow(network, loads)
+  claim is_flow(network, loads) and opens_only_the_trail(network, old loads, loads, search)
   claim delivered(network, loads) == delivered(network, old loads) + 1 by {
     sum_differs_at(
       range_list(0, network.places.size),
@@ -240,6 +311,7 @@ fn send_one_more(network: Network, edit loads: List<Int>, search: Search, stadiu
   var here = stadium
   while network.places[here] != :station {
     invariant here < network.places.size and search.is_reached[here] and fits(network, loads)
+    invariant opens_only_the_trail(network, old loads, loads, search)
 
     // Only this place is short of a fan, and the rest of the trail is untouched.
     invariant every place in 0..network.places.size {

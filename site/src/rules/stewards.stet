@@ -31,9 +31,7 @@ pub fn Stewards.new(flow: Flow, lengths: [Size]) -> Stewards {
   var ranked = List<(Int, Sign)>()
   for id, walkway in flow.network.walkways {
     (some(behind), some(ahead)) = (distances[walkway.from], distances[walkway.to]) else continue
-
-    // A flow may have a loop that never gets to the stadium, and nobody should be sent round it.
-    share = if ahead < detour { flow.loads[id] } else { 0 }
+    share = flow.loads[id]
     if walkway.width > 0 and behind > 0 and (share > 0 or ahead < behind) {
       ranked.push((costs[id] + ahead, Sign { walkway: id, share }))
     }
