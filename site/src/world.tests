@@ -1,6 +1,7 @@
 import random
-import ./draw/fans { has_cues_for }
+import ./draw/fans { has_cues_for, positions }
 import ./lessons { Lesson }
+import ./names { walkway }
 import ./student { play_at_random }
 
 test "the dots and the decks take on each change, even in a pause, and the evening goes on" {
@@ -19,4 +20,20 @@ test "the dots and the decks take on each change, even in a pause, and the eveni
       expect (deck.marked > 0.5) == puzzle.flow.marked.has(id)
     }
   }
+}
+
+test "a bridge that's narrowed to one lane in a pause has nobody standing beside it" {
+  var puzzle = Puzzle(:one_bridge)
+  var world = World(puzzle)
+  for _ in 0..11 {
+    puzzle.move(:walkway(walkway(puzzle, "Quay", "Statue")), :spare)
+  }
+
+  world.follow(puzzle, Hand {})
+  for _ in 0..12 { world.step(0.25, 0) }
+
+  // The bridge runs east from (66, 43).
+  on_the_bridge = positions(world.fans).filter(at => 73 < at.x < 96 and (at.y - 43).abs() < 4)
+  expect on_the_bridge.size > 50
+  expect on_the_bridge.count(at => (at.y - 43).abs() > 0.5) == 0
 }
