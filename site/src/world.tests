@@ -3,6 +3,7 @@ import ./draw/fans { has_cues_for, positions }
 import ./lessons { Lesson }
 import ./names { walkway }
 import ./student { play_at_random }
+import ./town { lane_width, plaza_radius }
 
 test "the dots and the decks take on each change, even in a pause, and the evening goes on" {
   var puzzle = Puzzle(each(Lesson.all)), rng = random.new(0)
@@ -36,4 +37,39 @@ test "a bridge that's narrowed to one lane in a pause has nobody standing beside
   on_the_bridge = positions(world.fans).filter(at => 73 < at.x < 96 and (at.y - 43).abs() < 4)
   expect on_the_bridge.size > 50
   expect on_the_bridge.count(at => (at.y - 43).abs() > 0.5) == 0
+}
+
+// A long queue spills over its plaza, at 11 fans to the square pace. At a station, some are still
+// on their way from the tracks.
+fn is_at_place(world: World, place: Size, at: Vec2) -> Bool {
+  site = world.puzzle.town.sites[place]
+  queue_radius = (F32(world.day.crowd.queues[place].size) / 11 / 3.14).sqrt()
+  tracks = railways.beside(site.at, world.puzzle.town.stadium())
+  is_arriving = site.kind == :station and (at - site.at).dot(tracks - site.at) > 0
+  (at - site.at).length() < max(queue_radius, if is_arriving { 7 } else { plaza_radius }) + 1
+}
+
+test "at any pace, each fan is soon drawn on its walkway's paving or at the place where it waits" {
+  set_time_limit(2m)
+  var puzzle = Puzzle(each(Lesson.all)), rng = random.new(1)
+  var world = World(puzzle)
+  for beats_a_second in [0, 2, 20, 160, 0] {
+    play_at_random(edit puzzle, edit rng, 20)
+    world.follow(puzzle, Hand {})
+    for _ in 0..8 { world.step(0.25, F32(beats_a_second) / 4) }
+
+    dots = positions(world.fans)
+    for place, queue in world.day.crowd.queues {
+      if place == puzzle.flow.network.stadium() { continue }
+      expect queue.count(fan => not is_at_place(world, place, dots[fan])) == 0
+    }
+
+    for id, rows in world.day.crowd.walking {
+      (path, curb) = (puzzle.town.paths[id], F32(puzzle.width_of(id)) * lane_width / 2 + 0.25)
+      astray = rows.flat_map(row => row).filter(fan => path.distance_to(dots[fan]) > curb)
+
+      // Those who have just set out may still be leaving the queue.
+      expect astray.all(fan => is_at_place(world, puzzle.flow.network.walkways[id].from, dots[fan]))
+    }
+  }
 }
