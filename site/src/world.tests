@@ -33,8 +33,8 @@ test "a bridge that's narrowed to one lane in a pause has nobody standing beside
   world.follow(puzzle, Hand {})
   for _ in 0..12 { world.step(0.25, 0) }
 
-  // The bridge runs east from (66, 43).
-  on_the_bridge = positions(world.fans).filter(at => 73 < at.x < 96 and (at.y - 43).abs() < 4)
+  // The bridge runs east from (66, 43), where the queue is now over seven paces in radius.
+  on_the_bridge = positions(world.fans).filter(at => 74 < at.x < 96 and (at.y - 43).abs() < 4)
   expect on_the_bridge.size > 50
   expect on_the_bridge.count(at => (at.y - 43).abs() > 0.5) == 0
 }
@@ -46,7 +46,7 @@ fn is_at_place(world: World, place: Size, at: Vec2) -> Bool {
   queue_radius = (F32(world.day.crowd.queues[place].size) / 11 / 3.14).sqrt()
   tracks = railways.beside(site.at, world.puzzle.town.stadium())
   is_arriving = site.kind == :station and (at - site.at).dot(tracks - site.at) > 0
-  (at - site.at).length() < max(queue_radius, if is_arriving { 7 } else { plaza_radius }) + 1
+  (at - site.at).length() < max(queue_radius, if is_arriving { 8 } else { plaza_radius }) + 1
 }
 
 test "at any pace, each fan is soon drawn on its walkway's paving or at the place where it waits" {

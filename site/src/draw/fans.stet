@@ -17,10 +17,11 @@ import ./railways
 import ./stands
 
 // `quirk` is two random numbers from 0 to 1, and `seated` goes from 0 to 1 as the fan sits down.
-// `opacity` fades once the match is over.
+// `set_out_from` is where its latest walk began. `opacity` fades once the match is over.
 data Dot {
   quirk: Vec2,
   at: Vec2 = Vec2.zero(),
+  set_out_from: Vec2 = Vec2.zero(),
   origin: u32 = 0,
   is_in_town: Bool = false,
   seated: F32 = 0,
@@ -84,12 +85,14 @@ fn Dot.walk(edit self, track: Track, cue: Cue, tick: Tick) {
   goal = track.path.start.mix(track.path.end, (step + @quirk.x * 0.6) / track.steps)
     + track.path.heading().perpendicular() * across
   @at = if @is_in_town { @at.mix(goal, tick.easing) } else { goal }
+  @set_out_from = track.path.start
 }
 
 // A queue is a slow whirlpool. Fans join it at the rim, and leave from the middle.
 fn Dot.mill_about(edit self, place: Vec2, cue: Cue, tick: Tick) {
   if not @is_in_town {
     @at = railways.beside(place, tick.stadium).mix(place, 0.3) + vec2(0, @quirk.y * 13 - 6.5)
+    @set_out_from = @at
   }
 
   radius = sqrt(F32(cue.rank)) * 0.165
@@ -97,7 +100,10 @@ fn Dot.mill_about(edit self, place: Vec2, cue: Cue, tick: Tick) {
   swirl = direction(tick.beats * joined * (0.01 + @quirk.x * 0.17))
   @at = place + (@at - place).rotate(swirl)
   inward = place + (@at - place).normalize_or_zero() * radius - @at
-  hurry = smoothstep(8, 10, inward.length()) * tick.easing * inward.length()
+
+  // A fan whose lane has gone hurries all the way back, even if the beats have stopped.
+  urgency = if @set_out_from == place { 1 } else { smoothstep(8, 10, inward.length()) }
+  hurry = urgency * tick.easing * inward.length()
   @at += inward.normalize_or_zero()
     * min(inward.length(), tick.beats * stride * (0.6 + @quirk.x * 0.9) + hurry)
 }
