@@ -224,6 +224,15 @@ test "Show me plays up to the goal, and gives way to the student" {
   expect tab.texts(css(".equation strong")) == ["13"]
 }
 
+test "Start over can still be undone after a look at another town" {
+  tab = open_tab("/")
+  tab.click("Show me")
+  wait(1m)
+  for button in ["Start over", "Village", "Riverside"] { tab.click(button) }
+  tab.press("ctrl+z")
+  expect tab.texts(css(".equation strong")) == ["23"]
+}
+
 test "the stadium fills, there are fireworks, and the next evening begins" {
   set_time_limit(8m)
   town = visit()
