@@ -1,10 +1,13 @@
+import random
 import shading { vec2 }
 import test_tabs { becomes_true, css, open_tab, wait }
+import ./adviser
 import ./colors {
   is_amber, is_curb, is_grass, is_leaves, is_line, is_red, is_roof, is_violet, is_water,
 }
 import ./draw/buildings
 import ./lessons { Lesson }
+import ./puzzle { Puzzle }
 import ./visitor { fans_inside, visit }
 
 with test_tabs
@@ -231,6 +234,45 @@ test "Start over can still be undone after a look at another town" {
   for button in ["Start over", "Village", "Riverside"] { tab.click(button) }
   tab.press("ctrl+z")
   expect tab.texts(css(".equation strong")) == ["23"]
+}
+
+// The model has a pile of positions for each town, with the current one on top.
+test "through any run of moves, undos, fresh starts and towns, each town keeps its own past" {
+  set_time_limit(2m)
+  var rng = random.new(each(0..6)), lesson = Lesson.riverside
+  var piles = Lesson.all.map(it => List.filled(1, Puzzle(it)))
+  tab = open_tab("/")
+  for _ in 0..60 {
+    edit pile = piles[Int(lesson)]
+    var next = copy pile[pile.size - 1]
+    match rng.below(8) {
+      0 => {
+        tab.click("Start over")
+        if next != Puzzle(lesson) { pile.push(Puzzle(lesson)) }
+      }
+      1 | 2 => {
+        tab.press("ctrl+z")
+        pile.truncate(max(pile.size - 1, 1))
+      }
+      3 | 4 => {
+        lesson = Lesson.all[rng.below(Lesson.all.size)]
+        tab.click(lesson.title)
+      }
+      else => {
+        moves = adviser.improvement(next) else continue
+        for button in ["Show me", "Stop"] { tab.click(button) }
+        next.move(moves[0].from, moves[0].to)
+        pile.push(next)
+      }
+    }
+
+    past = piles[Int(lesson)]
+    puzzle = past[past.size - 1]
+    expect tab.texts(css(".equation b"))
+      == puzzle.marked_in_order().map(id => "{puzzle.width_of(id)}")
+    expect tab.texts(css(".budget b")) == ["{puzzle.flow.network.spare} spare"]
+    expect tab.is_enabled("Undo") == (past.size > 1)
+  }
 }
 
 test "the stadium fills, there are fireworks, and the next evening begins" {
