@@ -14,8 +14,8 @@ pub var history = undo.History<Puzzle>.new()
 pub data Remark { text: Text, is_refusal: Bool = false }
 pub var remark = Remark { text: introduction(:riverside) }
 
-// The towns that have been left, as they were then.
-var set_aside = Map<Lesson, Puzzle>()
+// The towns that have been left, as they were then, and with what Undo can bring back.
+var set_aside = Map<Lesson, (Puzzle, undo.History<Puzzle>)>()
 
 var window_size = vec2(1280, 800)
 pub live framing = Lens(@current.town, @window_size)
@@ -25,9 +25,8 @@ pub fn resize(size: Vec2) {
 }
 
 pub fn open(lesson: Lesson) {
-  @set_aside[@current.lesson] = @current
-  @current = @set_aside.get(lesson) else Puzzle(lesson)
-  @history.clear()
+  @set_aside[@current.lesson] = (@current, @history)
+  (@current, @history) = @set_aside.swap_remove(lesson) else (Puzzle(lesson), undo.History<Puzzle>.new())
   tell(introduction(lesson))
 }
 
