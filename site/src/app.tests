@@ -275,6 +275,15 @@ test "through any run of moves, undos, fresh starts and towns, each town keeps i
   }
 }
 
+test "The Ring doesn't say that it has no width to spare, when it was left with some" {
+  set_time_limit(8m)
+  town = visit().go_to(:ring)
+  town.tab.press_in("Clock to Terrace", "-")
+  for title in ["Village", "The Ring"] { town.tab.click(title) }
+  expect town.budget() == "1 spare + 87 built = 88"
+  expect town.remark() == "This town is as you left it, at 19 a beat."
+}
+
 test "the stadium fills, there are fireworks, and the next evening begins" {
   set_time_limit(8m)
   town = visit()
