@@ -6,7 +6,7 @@ import ./colors {
   is_amber, is_curb, is_grass, is_leaves, is_line, is_red, is_roof, is_violet, is_water,
 }
 import ./draw/buildings
-import ./lessons { Lesson }
+import ./lessons { Lesson, introduction }
 import ./puzzle { Puzzle }
 import ./visitor { fans_inside, visit }
 
@@ -272,6 +272,9 @@ test "through any run of moves, undos, fresh starts and towns, each town keeps i
       == puzzle.marked_in_order().map(id => "{puzzle.width_of(id)}")
     expect tab.texts(css(".budget b")) == ["{puzzle.flow.network.spare} spare"]
     expect tab.is_enabled("Undo") == (past.size > 1)
+
+    // An introduction is true only of a town as it began.
+    if tab.texts(css(".remark")) == [introduction(lesson)] { expect puzzle == Puzzle(lesson) }
   }
 }
 
