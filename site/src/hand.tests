@@ -42,3 +42,9 @@ test "a stray tap on a place is dropped by a second tap, or by a drag from somew
   expect stroke(edit hand, puzzle, stadium, stadium) is none
   expect stroke(edit hand, puzzle, mill, statue)?.to == :walkway(walkway(puzzle, "Mill", "Statue"))
 }
+
+test "a stroke isn't offered when there's no spare width to draw it with" {
+  puzzle = Puzzle(:ring)
+  hand = Hand { held: :place(place(puzzle, "Arcade")) }
+  expect not hand.can_draw_to(puzzle, place(puzzle, "Fountain"))
+}
