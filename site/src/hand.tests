@@ -1,5 +1,8 @@
+import random
 import shading { vec2 }
+import ./lessons { Lesson }
 import ./names { place, walkway }
+import ./student { play_at_random }
 
 fn stroke(edit hand: Hand, puzzle: Puzzle, from: Vec2, to: Vec2) -> Move? {
   hand.over = target_at(puzzle, from)
@@ -47,4 +50,26 @@ test "a stroke isn't offered when there's no spare width to draw it with" {
   puzzle = Puzzle(:ring)
   hand = Hand { held: :place(place(puzzle, "Arcade")) }
   expect not hand.can_draw_to(puzzle, place(puzzle, "Fountain"))
+}
+
+fn changes_the_town(take puzzle: Puzzle, from: Vec2, to: Vec2) -> Bool {
+  var hand = Hand {}
+  chosen = stroke(edit hand, puzzle, from, to) catch _ { return false }
+  move = chosen else return false
+  puzzle.move(move.from, move.to) catch _ { return false }
+  true
+}
+
+test "a stroke between any two places is offered just if letting go would draw it" {
+  var puzzle = Puzzle(each(Lesson.all)), rng = random.new(each(0..3))
+  for _ in 0..4 {
+    for start, first in puzzle.town.sites {
+      for end, last in puzzle.town.sites {
+        is_offered = Hand { held: :place(start) }.can_draw_to(puzzle, end)
+        expect is_offered == changes_the_town(copy puzzle, first.at, last.at)
+      }
+    }
+
+    play_at_random(edit puzzle, edit rng, 40)
+  }
 }
