@@ -56,6 +56,6 @@ fn move_between(puzzle: Puzzle, first: Target, last: Target) -> Move? fails Refu
 // Whether letting go on this place would draw a walkway to it.
 pub fn Hand.can_draw_to(self, puzzle: Puzzle, end: Size) -> Bool {
   :place(start) = @held else return false
-  _ = puzzle.walkway_to_draw(start, end) catch _ { return false }
-  true
+  id = puzzle.walkway_to_draw(start, end) catch _ { return false }
+  puzzle.flow.network.spare > 0 and not puzzle.flow.network.is_full(:walkway(id))
 }
