@@ -73,3 +73,11 @@ test "a stroke between any two places is offered just if letting go would draw i
     play_at_random(edit puzzle, edit rng, 40)
   }
 }
+
+test "a tap on a wide bridge's outer lane widens the bridge, and not the footpath beside it" {
+  var puzzle = Puzzle(:riverside), hand = Hand {}
+  puzzle.move(:spare, :walkway(walkway(puzzle, "Quay", "Arcade")))
+  bridge: Holder = :walkway(walkway(puzzle, "Quay", "Statue"))
+  outer_lane = vec2(78, 45.2)
+  expect stroke(edit hand, puzzle, outer_lane, outer_lane)?.to == bridge
+}
