@@ -64,11 +64,15 @@ pub fn Puzzle.marked_in_order(self) -> List<Size> {
 
 pub fn Puzzle.is_solved(self) -> Bool { @flow.total >= @lesson.goal }
 
-// The nearest open walkway, unless its edge is more than `slack` away.
+// The open walkway whose edge is nearest, unless that's more than `slack` away.
 pub fn Puzzle.walkway_at(self, point: Vec2, slack: F32) -> Size? {
-  id = try @open_walkways().min_by(id => @town.paths[id].distance_to(point))
-  gap = @town.paths[id].distance_to(point) - F32(@width_of(id)) * lane_width / 2
-  if gap <= slack { id } else { none }
+  id = try @open_walkways().min_by(id => @gap_to(id, point))
+  if @gap_to(id, point) <= slack { id } else { none }
+}
+
+// It's negative on the paving.
+fn Puzzle.gap_to(self, id: Size, point: Vec2) -> F32 {
+  @town.paths[id].distance_to(point) - F32(@width_of(id)) * lane_width / 2
 }
 
 // Why a walkway can't be open, if it can't.
