@@ -323,6 +323,13 @@ test "the keyboard can do all that the pointer can" {
   expect town.tab.is_visible("Why the line matters")
 }
 
+test "P pauses slow beats, and goes on slowly" {
+  tab = open_tab("/")
+  tab.click("Slow")
+  for _ in 0..2 { tab.press("p") }
+  expect tab.name_of(css("[aria-pressed=true]")) == "Slow"
+}
+
 test "the panels fit a small window" {
   set_time_limit(2m)
   (width, height) = each((360, 740), (844, 390), (1000, 700))
