@@ -323,11 +323,17 @@ test "the keyboard can do all that the pointer can" {
   expect town.tab.is_visible("Why the line matters")
 }
 
-test "P pauses slow beats, and goes on slowly" {
+test "P goes on at whichever pace was paused, whether that was by the key or the button" {
   tab = open_tab("/")
-  tab.click("Slow")
-  for _ in 0..2 { tab.press("p") }
-  expect tab.name_of(css("[aria-pressed=true]")) == "Slow"
+  pace = each("Slow", "Steady", "Fast")
+  tab.click(pace)
+  clicks = each(0..=2)
+  if clicks == 0 { tab.press("p") }
+  for _ in 0..clicks { tab.click("Pause") }
+  for next in ["Pause", pace, "Pause", pace] {
+    expect tab.name_of(css("[aria-pressed=true]")) == next
+    tab.press("p")
+  }
 }
 
 test "the panels fit a small window" {
