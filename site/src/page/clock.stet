@@ -12,9 +12,15 @@ pub table Pace | label: Str | beats_a_second: F32 {
 pub data Tally { inside: Int = 0, arriving: Int = 0, stranded: Int = 0, beats: Int = 0 }
 
 pub var pace = Pace.steady
+var pace_to_resume = Pace.steady
 pub var tally = Tally {}
 
-pub fn set_pace(chosen: Pace) { @pace = chosen }
+pub fn set_pace(chosen: Pace) {
+  @pace = chosen
+  if chosen != :paused { @pace_to_resume = chosen }
+}
+
+pub fn toggle_pause() { @pace = if @pace == :paused { @pace_to_resume } else { :paused } }
 
 pub fn report(day: MatchDay) {
   if day.is_full() and day.inside() > @tally.inside {

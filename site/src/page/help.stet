@@ -24,7 +24,7 @@ pub fn open() { @is_open = true }
 pub fn press(event: KeyEvent) {
   chosen = @listener.press(event, commands) else return
   match chosen {
-    :pause => clock.set_pace(if clock.pace == :paused { :steady } else { :paused })
+    :pause => clock.toggle_pause()
     :undo => session.step_back()
     :show_me => demonstration.toggle()
     :let_go => pointer.let_go()
