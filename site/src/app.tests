@@ -165,6 +165,16 @@ test "the crowd walks on the widths shown, after a move, an undo, a fresh start 
   expect town.once_settled() == ("2+2+4=8", "8 got in")
 }
 
+test "the scoreboard says why twelve got in, when the bridge has been narrowed to eleven" {
+  set_time_limit(8m)
+  town = visit().go_to(:one_bridge)
+  wait(400ms)
+  town.tab.press_in("Quay to Statue", "-")
+  wait(2s)
+  expect (town.equation(), town.tab.texts(css(".arriving"))[0]) == ("11=11", "12 got in")
+  expect town.tab.has_text(css(".attendance"), "from a backlog")
+}
+
 test "with the only bridge closed, nothing is marked and those who are cut off are counted" {
   set_time_limit(8m)
   town = visit().go_to(:one_bridge)
