@@ -8,7 +8,7 @@ import ./colors {
 import ./draw/buildings
 import ./lessons { Lesson, introduction }
 import ./puzzle { Puzzle }
-import ./visitor { fans_inside, visit }
+import ./visitor { fans_inside, number_in, visit }
 
 with test_tabs
 
@@ -173,6 +173,27 @@ test "the scoreboard says why twelve got in, when the bridge has been narrowed t
   wait(2s)
   expect (town.equation(), town.tab.texts(css(".arriving"))[0]) == ("11=11", "12 got in")
   expect town.tab.has_text(css(".attendance"), "from a backlog")
+}
+
+test "as the widths go down and up, a backlog is named just while arrivals are over the flow" {
+  set_time_limit(8m)
+  tab = visit().go_to(:village).tab
+  tab.click("Fast")
+  var signs = Set<Int>()
+  for key in ["-", "+"] {
+    for name in ["Lower to Pond", "Market to Church", "Market to Pond"] {
+      wait(200ms)
+      tab.press_in(name, key)
+      for _ in 0..8 {
+        wait(200ms)
+        excess = number_in(tab, ".arriving") - number_in(tab, ".equation strong")
+        expect tab.has_text(css(".attendance"), "from a backlog") == (excess > 0)
+        signs.add(excess.clamp(-1, 1))
+      }
+    }
+  }
+
+  expect signs.size == 3
 }
 
 test "with the only bridge closed, nothing is marked and those who are cut off are counted" {

@@ -42,9 +42,12 @@ pub fn Visit.colors_along(self, from: (F32, F32), to: (F32, F32)) -> List<TestCo
   })
 }
 
-pub fn fans_inside(tab: BrowserTab) -> Int {
-  tab.texts(css(".attendance strong"))[0].replace(",", "").to_int() else panic("that's no number")
+// The number that an element's text begins with.
+pub fn number_in(tab: BrowserTab, selector: Str) -> Int {
+  tab.texts(css(selector))[0].cut(' ').0.replace(",", "").to_int() else panic("that's no number")
 }
+
+pub fn fans_inside(tab: BrowserTab) -> Int { number_in(tab, ".attendance strong") }
 
 pub fn Visit.point(self, x: F32, y: F32) {
   pixel = @lens.to_window(vec2(x, y))
