@@ -67,4 +67,8 @@ view Reasons() {
     "The bright line has the least such width, and the flow always equals that exactly. This is "
     "the max-flow min-cut theorem. If several lines tie, you see the one nearest the stations."
   </p>
+  <p>
+    "After a change, more than that may get in for a while. They're a backlog of fans who were "
+    "already past the line."
+  </p>
 }

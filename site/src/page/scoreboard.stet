@@ -63,6 +63,7 @@ view Attendance() {
       if tally.stranded > 0 { <em>"{tally.stranded.with_commas()} cut off · "</em> }
       <span class="arriving">"{tally.arriving} got in"</span>
       " on beat {tally.beats.with_commas()}"
+      if tally.arriving > session.current.flow.total { ", from a backlog" }
     </p>
   </div>
 }
