@@ -6,6 +6,7 @@ import ./colors {
   is_amber, is_curb, is_grass, is_leaves, is_line, is_red, is_roof, is_violet, is_water,
 }
 import ./draw/buildings
+import ./lens { Lens }
 import ./lessons { Lesson, introduction }
 import ./puzzle { Puzzle }
 import ./visitor { fans_inside, number_in, visit }
@@ -378,6 +379,15 @@ test "the panels fit a small window" {
   }
 
   expect not tab.overflows_horizontally(css("[role=tablist]"))
+}
+
+test "on a small phone that's held sideways, the scoreboard is above the town" {
+  set_time_limit(2m)
+  tab = open_tab("/")
+  tab.resize(667, 375)
+  box = tab.bounding_box(css(".attendance"))
+  clock_plaza = Lens(Lesson.riverside.town(), vec2(667, 375)).to_window(vec2(41, 9))
+  expect box.y + box.height < F64(clock_plaza.y)
 }
 
 test "width can be dragged from the spare pile, and a right click gives it back" {
