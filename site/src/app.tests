@@ -381,13 +381,26 @@ test "the panels fit a small window" {
   expect not tab.overflows_horizontally(css("[role=tablist]"))
 }
 
-test "on a small phone that's held sideways, the scoreboard is above the town" {
-  set_time_limit(2m)
+test "in windows of many shapes, every place is between the panels as they're really laid out" {
+  set_time_limit(4m)
+  lesson = each(Lesson.riverside, Lesson.ring)
   tab = open_tab("/")
-  tab.resize(667, 375)
-  box = tab.bounding_box(css(".attendance"))
-  clock_plaza = Lens(Lesson.riverside.town(), vec2(667, 375)).to_window(vec2(41, 9))
-  expect box.y + box.height < F64(clock_plaza.y)
+  tab.click(lesson.title)
+  for width in [360, 480, 568, 667, 720, 721, 844, 1101, 1440] {
+    for height in [360, 480, 600, 900] {
+      // No phone is this small both ways.
+      if width < 568 and height < 600 { continue }
+      tab.resize(width, height)
+      lens = Lens(lesson.town(), vec2(F32(width), F32(height)))
+      above = tab.bounding_boxes(css("header > *"))
+      below = tab.bounding_boxes(css("footer > *"))
+      for site in lesson.town().sites {
+        y = F64(lens.to_window(site.at).y)
+        is_clear = above.all(box => box.y + box.height < y) and below.all(box => y < box.y)
+        expect (width, height, is_clear) == (width, height, true)
+      }
+    }
+  }
 }
 
 test "width can be dragged from the spare pile, and a right click gives it back" {
