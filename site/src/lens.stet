@@ -2,11 +2,14 @@
 import shading { Camera2d, Vec2, vec2 }
 import ./town { Town, stadium_radii }
 
-// The panels cover this many pixels at the top and the bottom. They're taller in a narrow window,
-// where their styles stack them.
+// The panels cover this many pixels at the top and the bottom.
 const wide_panels = vec2(92, 84)
-const narrow_panels = vec2(150, 150)
-const narrow_window = 720.0
+const stacked_panels = vec2(150, 150)
+
+// The panels' styles stack them in a narrow window, unless it's like a phone that's held sideways.
+fn stacks_panels(window: Vec2) -> Bool {
+  window.x < 560 or (window.x <= 720 and window.y >= window.x)
+}
 
 // `scale` is pixels for each pace, and `origin` is where the town's (0, 0) is. In a tall window x
 // and y are swapped, so that the crowd streams down the screen.
@@ -14,7 +17,7 @@ pub data Lens { window: Vec2, origin: Vec2, scale: F32, is_tall: Bool }
 
 pub fn Lens.new(town: Town, window: Vec2) -> Lens {
   (low, high) = bounds(town)
-  panels = if window.x <= narrow_window { narrow_panels } else { wide_panels }
+  panels = if stacks_panels(window) { stacked_panels } else { wide_panels }
   room = vec2(window.x, max(window.y - panels.x - panels.y, window.y / 2))
   is_tall = room.y > room.x
   fit = room / swapped_if(is_tall, high - low)
@@ -48,6 +51,6 @@ pub fn Lens.camera(self) -> Camera2d {
 
 // About where the bottom panel shows the spare width.
 pub fn Lens.spare_pile(self) -> Vec2 {
-  if @window.x > narrow_window { return @to_town(vec2(45, @window.y - 45)) }
+  if not stacks_panels(@window) { return @to_town(vec2(45, @window.y - 45)) }
   @to_town(vec2(@window.x / 2 - 80, @window.y - 65))
 }

@@ -36,3 +36,11 @@ progress { width: 190px; height: 4px; --primary: var(--gold); }
   .attendance { display: flex; gap: 12px; justify-content: center; }
   progress { display: none; }
 }
+
+/* A phone that's held sideways has no room for the title, or for the panel to stack. */
+@media (min-width: 560px) and (max-width: 720px) and (orientation: landscape) {
+  header { grid-template-columns: max-content minmax(0, 1fr); gap: 0 12px; padding-top: 4px; }
+  h1 { position: absolute; clip-path: inset(50%); }
+  .sum { grid-area: 2 / 1 / auto / -1; }
+  .attendance { display: grid; gap: 0; justify-content: end; text-align: right; }
+}

@@ -28,3 +28,9 @@ p { margin: 0; }
   .words { order: -1; }
   .budget { display: flex; gap: 10px; align-items: center; justify-content: center; }
 }
+
+@media (min-width: 560px) and (max-width: 720px) and (orientation: landscape) {
+  footer { grid-template-columns: minmax(0, 1fr) auto; row-gap: 0; padding-bottom: 4px; }
+  .words { grid-column: 1 / -1; }
+  .budget { display: block; }
+}
