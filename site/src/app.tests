@@ -1,6 +1,6 @@
 import random
 import shading { vec2 }
-import test_tabs { becomes_true, css, open_tab, wait }
+import test_tabs { BrowserTab, becomes_true, css, open_tab, wait }
 import ./adviser
 import ./colors {
   is_amber, is_curb, is_grass, is_leaves, is_line, is_red, is_roof, is_violet, is_water,
@@ -381,6 +381,18 @@ test "the panels fit a small window" {
   expect not tab.overflows_horizontally(css("[role=tablist]"))
 }
 
+fn expect_town_between_panels(tab: BrowserTab, lesson: Lesson, width: Int, height: Int) {
+  tab.resize(width, height)
+  lens = Lens(lesson.town(), vec2(F32(width), F32(height)))
+  above = tab.bounding_boxes(css("header > *"))
+  below = tab.bounding_boxes(css("footer > *"))
+  for site in lesson.town().sites {
+    y = F64(lens.to_window(site.at).y)
+    is_clear = above.all(box => box.y + box.height < y) and below.all(box => y < box.y)
+    expect (width, height, is_clear) == (width, height, true)
+  }
+}
+
 test "in windows of many shapes, every place is between the panels as they're really laid out" {
   set_time_limit(4m)
   lesson = each(Lesson.riverside, Lesson.ring)
@@ -390,16 +402,21 @@ test "in windows of many shapes, every place is between the panels as they're re
     for height in [360, 480, 600, 900] {
       // No phone is this small both ways.
       if width < 568 and height < 600 { continue }
-      tab.resize(width, height)
-      lens = Lens(lesson.town(), vec2(F32(width), F32(height)))
-      above = tab.bounding_boxes(css("header > *"))
-      below = tab.bounding_boxes(css("footer > *"))
-      for site in lesson.town().sites {
-        y = F64(lens.to_window(site.at).y)
-        is_clear = above.all(box => box.y + box.height < y) and below.all(box => y < box.y)
-        expect (width, height, is_clear) == (width, height, true)
-      }
+      expect_town_between_panels(tab, lesson, width, height)
     }
+  }
+}
+
+test "the longest report on the crowd doesn't push the scoreboard over the town" {
+  set_time_limit(8m)
+  tab = visit().go_to(:ring).tab
+  wait(400ms)
+  tab.click("Pause")
+  for _ in 0..3 { tab.press_in("Orchard to Stadium", "-") }
+  wait(400ms)
+  expect ["cut off", "backlog"].all(words => tab.has_text(css(".attendance"), words))
+  for (width, height) in [(360, 700), (667, 375), (730, 500), (1101, 600)] {
+    expect_town_between_panels(tab, :ring, width, height)
   }
 }
 

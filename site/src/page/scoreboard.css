@@ -1,4 +1,4 @@
-header { position: fixed; inset: 0 0 auto; z-index: 1; display: grid; grid-template-columns: minmax(max-content, 1fr) auto minmax(max-content, 1fr); gap: 4px 16px; align-items: center; padding: 12px 22px 30px; background: linear-gradient(#070813f2 58%, transparent); pointer-events: none; }
+header { position: fixed; inset: 0 0 auto; z-index: 1; display: grid; grid-template-columns: minmax(max-content, 1fr) auto minmax(min-content, 1fr); gap: 4px 16px; align-items: center; padding: 12px 22px 30px; background: linear-gradient(#070813f2 58%, transparent); pointer-events: none; }
 h1 { margin: 0; font: 500 24px/1.2 Georgia, "Times New Roman", serif; }
 p { margin: 0; }
 
@@ -14,7 +14,7 @@ p { margin: 0; }
 .goal { margin-left: 10px; padding: 1px 8px; border: 1px solid currentColor; border-radius: 1em; color: var(--gold); white-space: nowrap; }
 .goal.met { border-color: var(--gold); background: var(--gold); color: #221600; font-weight: 700; }
 
-.attendance { display: grid; gap: 4px; justify-items: end; color: var(--dim); font-variant-numeric: tabular-nums; }
+.attendance { display: grid; gap: 4px; justify-items: end; color: var(--dim); font-variant-numeric: tabular-nums; text-align: right; }
 .attendance strong { color: #fff; }
 .attendance em { color: #ff8e9b; font-style: normal; }
 progress { width: 190px; height: 4px; --primary: var(--gold); }
@@ -33,7 +33,7 @@ progress { width: 190px; height: 4px; --primary: var(--gold); }
   header { grid-template-columns: minmax(0, 1fr); padding: 8px 12px 20px; }
   h1 { font-size: 18px; text-align: center; }
   .towns :global([role="tablist"]) { justify-content: safe center; }
-  .attendance { display: flex; gap: 12px; justify-content: center; }
+  .attendance { display: flex; gap: 12px; justify-content: center; text-align: center; }
   progress { display: none; }
 }
 
