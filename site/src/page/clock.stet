@@ -20,7 +20,9 @@ pub fn set_pace(chosen: Pace) {
   if chosen != :paused { @pace_to_resume = chosen }
 }
 
-pub fn toggle_pause() { @pace = if @pace == :paused { @pace_to_resume } else { :paused } }
+pub fn toggle_pause() {
+  @pace = if @pace == :paused { @pace_to_resume } else { :paused }
+}
 
 pub fn report(day: MatchDay) {
   if day.is_full() and day.inside() > @tally.inside {

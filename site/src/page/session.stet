@@ -26,7 +26,8 @@ pub fn resize(size: Vec2) {
 
 pub fn open(lesson: Lesson) {
   @set_aside[@current.lesson] = (@current, @history)
-  (@current, @history) = @set_aside.swap_remove(lesson) else (Puzzle(lesson), undo.History<Puzzle>.new())
+  (@current, @history) =
+    @set_aside.swap_remove(lesson) else (Puzzle(lesson), undo.History<Puzzle>.new())
   if @current.flow.network == @current.town.network { return tell(introduction(lesson)) }
   tell("This town is as you left it, at {@current.flow.total} a beat.")
 }
