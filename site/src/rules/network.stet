@@ -67,6 +67,9 @@ pub fn Network.move_width(edit self, from: Holder, to: Holder) -> Bool {
   claim result == (from != to and old @held_by(from) > 0 and not old @is_full(to))
   claim if result { is_one_move(old self, self, from, to) } else { identical(self, old self) }
 
+  // A move is never refused if there's a network that it could lead to.
+  claim result or from == to or every after: Network { not is_one_move(old self, after, from, to) }
+
   if from == to or @held_by(from) == 0 or @is_full(to) { return false }
   match from {
     :spare => @spare -= 1
