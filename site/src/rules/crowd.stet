@@ -83,6 +83,19 @@ spec fn has_set_out(crowd: Crowd, fan: Fan, place: Int, id: Int) -> Bool {
   crowd.network.walkways[id].from == place and rows[rows.size - 1].has(fan)
 }
 
+// The walkway has admitted as many as were wanted and would fit. It takes fewer only if all who
+// were waiting where it begins have set out, by it or by an earlier one.
+spec fn has_admitted(before: Crowd, after: Crowd, id: Int, wanted: Int) -> Bool {
+  require 0 <= id < before.walking.size, id < after.walking.size
+
+  (walkway, rows) = (before.network.walkways[id], after.walking[id])
+  (admitted, room) = (rows[rows.size - 1].size, min(wanted, walkway.width))
+  admitted == room
+    or (admitted < room and every fan in before.queues[walkway.from] {
+      any other in 0..=id { has_set_out(after, fan, walkway.from, other) }
+    })
+}
+
 // Everyone takes a step. `wanted` says how many fans each walkway should admit.
 pub fn Crowd.beat(edit self, wanted: [Size]) {
   require wanted.size == @walking.size
@@ -107,9 +120,13 @@ pub fn Crowd.beat(edit self, wanted: [Size]) {
   // Every row moves up by one, with the same fans in it.
   claim every id, rows in @walking { has_moved_up((old @walking)[id], rows) }
 
+  // Nobody is kept waiting beside a lane that they were wanted in.
+  claim every id, count in wanted { has_admitted(old self, self, id, count) }
+
   for done, count in wanted {
     invariant @network == old @network and @origins == old @origins
     invariant every id in 0..done { has_moved_up((old @walking)[id], @walking[id]) }
+    invariant every id in 0..done { has_admitted(old self, self, id, wanted[id]) }
     invariant every id in done..wanted.size { @walking[id] == (old @walking)[id] }
     invariant every place, queue in @queues {
       queue.size
@@ -153,6 +170,10 @@ fn Crowd.advance(edit self, id: Size, wanted: Size) {
   claim every place, queue in old @queues {
     every fan in queue { @queues[place].has(fan) or has_set_out(self, fan, place, id) }
   }
+
+  spec waiting = (old @queues)[(old @network).walkways[id].from]
+  spec room = min(wanted, (old @network).walkways[id].width)
+  claim @walking[id][@walking[id].size - 1] == waiting[..min(room, waiting.size)]
 
   walkway = @network.walkways[id]
   admitted = min(min(wanted, walkway.width), @queues[walkway.from].size)
