@@ -1,6 +1,6 @@
 // One evening's crowd, from the first train until everyone is inside.
 import ./puzzle { Puzzle }
-import ./rules/crowd { Crowd, fan_count }
+import ./rules/crowd { Crowd, fan_count, has_adapted }
 import ./rules/stewards { Stewards }
 
 // `partial` is how much of the next beat has gone by, and `arriving` is how many fans got in during
@@ -27,7 +27,7 @@ pub fn MatchDay.new(puzzle: Puzzle) -> MatchDay {
 }
 
 pub fn MatchDay.reroute(edit self, puzzle: Puzzle) {
-  claim @follows(puzzle)
+  claim @follows(puzzle) and has_adapted(old @crowd, @crowd)
 
   @crowd.adapt_to(puzzle.flow.network)
   @stewards = Stewards(puzzle.flow, puzzle.town.lengths())

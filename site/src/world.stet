@@ -19,6 +19,7 @@ import ./hand { Hand }
 import ./lens { Lens }
 import ./match_day { MatchDay }
 import ./puzzle { Puzzle }
+import ./rules/crowd { has_adapted }
 
 // A town that has no river has one here, far out of sight.
 const no_river = -1000.0
@@ -76,6 +77,15 @@ pub fn World.new(take puzzle: Puzzle) -> World {
 pub fn World.follow(edit self, puzzle: Puzzle, hand: Hand) {
   // This holds however the puzzle came about: by a move, an undo, a fresh start or another town.
   claim @shows(puzzle)
+
+  // In the same town, the evening goes on with the same fans.
+  claim if puzzle.lesson == old @puzzle.lesson {
+    if old @shows(puzzle) {
+      @day.crowd == old @day.crowd
+    } else {
+      has_adapted(old @day.crowd, @day.crowd)
+    }
+  }
 
   @hand = hand
   if puzzle.lesson != @puzzle.lesson {

@@ -182,22 +182,26 @@ fn Crowd.advance(edit self, id: Size, wanted: Size) {
   @queues[walkway.to].append(@walking[id].remove(0))
 }
 
+// Everyone whose lane is still there stays on the same step of it. The others join the back of the
+// queue where their walkway begins, and nobody else moves.
+pub spec fn has_adapted(before: Crowd, after: Crowd) -> Bool {
+  (network, ids) = (after.network, range_list(0, after.walking.size))
+  after.origins == before.origins
+    and after.walking.size == before.walking.size
+    and after.queues.size == before.queues.size
+    and (every id, walkway in network.walkways {
+      is_trimmed(before.walking[id], after.walking[id], walkway.width)
+    })
+    and every place, queue in after.queues {
+      queue
+        == before.queues[place] + ids.flat_map(id => sent_back(before.walking, network, id, place))
+    }
+}
+
 // Takes on new widths. Those who were in a lane that has gone go back to wait where it began.
 pub fn Crowd.adapt_to(edit self, take network: Network) {
   require network.places.size == @queues.size, network.walkways.size == @walking.size
-  claim @network == network and @origins == old @origins
-
-  // Everyone whose lane is still there stays on the same step of it.
-  claim every id, walkway in network.walkways {
-    is_trimmed((old @walking)[id], @walking[id], walkway.width)
-  }
-
-  // The others join the back of the queue where their walkway begins, and nobody else moves.
-  claim every place, queue in @queues {
-    queue
-      == (old @queues)[place]
-        + range_list(0, @walking.size).flat_map(id => sent_back(old @walking, network, id, place))
-  }
+  claim @network == network and has_adapted(old self, self)
 
   // Nobody skips ahead, since a queue grows only at the start of a walkway that was narrowed.
   claim every place, queue in @queues {
