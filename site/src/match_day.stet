@@ -19,6 +19,15 @@ pub spec fn MatchDay.follows(self, puzzle: Puzzle) -> Bool {
     and @stewards == Stewards(puzzle.flow, puzzle.town.lengths())
 }
 
+// However many get in from a backlog, no more than the flow step onto the marked walkways in a
+// beat.
+pub proof fn the_line_limits_the_crowd(day: MatchDay, puzzle: Puzzle) {
+  require day.follows(puzzle)
+
+  spec walking = day.crowd.walking
+  claim puzzle.flow.marked.sum(id => walking[id][walking[id].size - 1].size) <= puzzle.flow.total
+}
+
 pub fn MatchDay.new(puzzle: Puzzle) -> MatchDay {
   claim result.follows(puzzle)
 
