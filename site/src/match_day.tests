@@ -1,3 +1,4 @@
+import graph
 import random
 import ./lessons { Lesson }
 import ./names { walkway }
@@ -55,6 +56,36 @@ test "the crowd catches up with a run of moves too, though that can take much lo
   var puzzle = Puzzle(each(Lesson.all)), rng = random.new(each(0..8))
   play_at_random(edit puzzle, edit rng, 60)
   expect beats_to_catch_up(puzzle, 2400) <= 1800
+}
+
+// Whether there's a way to the stadium along walkways that the flow doesn't fill.
+fn has_room_ahead(puzzle: Puzzle, place: Size) -> Bool {
+  network = puzzle.flow.network
+  var roomy = List<(Int, Int)>()
+  for id, way in network.walkways {
+    if puzzle.flow.loads[id] < way.width { roomy.push((way.from, way.to)) }
+  }
+
+  ways = graph.Graph.from_edges(network.places.size, roomy) else panic("a walkway has no end")
+  ways.reached([place])[network.stadium()]
+}
+
+test "an old jam drains away, unless the flow fills every way on from it" {
+  var puzzle = Puzzle(each(Lesson.all)), rng = random.new(each(0..8))
+  var day = MatchDay(puzzle)
+  day.pass(1000)
+  play_at_random(edit puzzle, edit rng, 60)
+  day.reroute(puzzle)
+  day.pass(2400)
+  for place, queue in day.crowd.queues {
+    if puzzle.flow.network.places[place] != :junction or not has_room_ahead(puzzle, place) {
+      continue
+    }
+
+    // Only the fans who stepped off in the last beat are there.
+    ways_in = puzzle.flow.network.walkways.filter(it => it.to == place)
+    expect queue.size <= ways_in.sum(it => it.width)
+  }
 }
 
 test "the evening doesn't end without the fans who are cut off" {
