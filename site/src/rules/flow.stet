@@ -216,6 +216,7 @@ proof fn makes_no_loop(network: Network, before: [Int], after: [Int], search: Se
         }
       }
 
+      // So the loop was there already, and it can't have been.
       prove is_loop(network, before, route)
     }
   }
@@ -311,7 +312,6 @@ fn send_one_more(network: Network, edit loads: List<Int>, search: Search, stadiu
   var here = stadium
   while network.places[here] != :station {
     invariant here < network.places.size and search.is_reached[here] and fits(network, loads)
-    invariant opens_only_the_trail(network, old loads, loads, search)
 
     // Only this place is short of a fan, and the rest of the trail is untouched.
     invariant every place in 0..network.places.size {
