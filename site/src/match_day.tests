@@ -1,7 +1,7 @@
 import graph
 import random
 import ./lessons { Lesson }
-import ./names { walkway }
+import ./names { close, place, walkway }
 import ./student { play_at_random }
 
 test "each town's crowd arrives at its greatest flow, and all of it gets in" {
@@ -103,6 +103,14 @@ test "the evening doesn't end without the fans who are cut off" {
   day.reroute(Puzzle(:village))
   day.pass(1000)
   expect day.is_full()
+}
+
+test "an evening that begins with a station cut off has a full house from the other" {
+  var puzzle = Puzzle(:village)
+  close(edit puzzle, "Lower", "Pond")
+  var day = MatchDay(puzzle)
+  day.pass(20_000)
+  expect day.is_full() and not day.crowd.origins.has(place(puzzle, "Lower"))
 }
 
 test "whatever a student does, each fan ends up inside or cut off, and just once" {

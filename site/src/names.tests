@@ -8,3 +8,9 @@ pub fn place(puzzle: Puzzle, name: Str) -> Size {
 pub fn walkway(puzzle: Puzzle, from: Str, to: Str) -> Size {
   puzzle.town.walkway_between(place(puzzle, from), place(puzzle, to)) else panic("no such walkway")
 }
+
+// Moves all of a walkway's width to the spare pile.
+pub fn close(edit puzzle: Puzzle, from: Str, to: Str) {
+  id = walkway(puzzle, from, to)
+  for _ in 0..puzzle.width_of(id) { puzzle.move(:walkway(id), :spare) }
+}

@@ -59,10 +59,10 @@ fn distances_to_stadium(flow: Flow, costs: [Int]) -> List<Int?> {
   List.filled_by(places.size, place => paths.cost(place))
 }
 
-// Runs one beat.
+// Runs one beat. The trains pass by a station that's cut off.
 pub fn Stewards.direct(self, edit crowd: Crowd) {
   for place in 0..crowd.queues.size {
-    if crowd.network.places[place] != :station { continue }
+    if crowd.network.places[place] != :station or @is_dead_end[place] { continue }
     for _ in 0..min(station_room - crowd.queues[place].size, @doors) { crowd.alight(place) }
   }
 

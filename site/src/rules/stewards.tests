@@ -48,6 +48,17 @@ test "fans who are cut off wait, and go on when there's a way again" {
   expect crowd.queues[6].has(stuck)
 }
 
+test "nobody gets off at a station while it's cut off, even if a walkway leaves it" {
+  var crowd = crowd_on([(0, 2, 4), (2, 6, 4), (1, 3, 4), (3, 6, 0)])
+  _ = direct_for(edit crowd, 100)
+  expect crowd.origins.has(0) and not crowd.origins.has(1)
+
+  crowd.adapt_to(network_of([(0, 2, 4), (2, 6, 0), (1, 3, 4), (3, 6, 4)]))
+  before = crowd.origins.size
+  _ = direct_for(edit crowd, 100)
+  expect crowd.origins[before..].has(1) and not crowd.origins[before..].has(0)
+}
+
 test "the trains keep up with a very great flow" {
   var crowd = crowd_on([(0, 6, 12); 8])
   _ = direct_for(edit crowd, 10)
