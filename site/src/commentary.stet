@@ -1,4 +1,5 @@
-// Says what a move did to the flow, and why.
+// Says what a move did to the flow and why, and how an evening ended.
+import ./match_day { MatchDay }
 import ./puzzle { Puzzle }
 import ./rules/network { Holder }
 
@@ -45,4 +46,14 @@ fn leads_out(puzzle: Puzzle, holder: Holder) -> Bool {
   :walkway(id) = holder else return false
   walkway = puzzle.flow.network.walkways[id]
   puzzle.flow.is_near[walkway.from] and not puzzle.flow.is_near[walkway.to]
+}
+
+pub fn describe_ending(day: MatchDay) -> Text {
+  got_in = "got in within {day.beats.with_commas()} beats"
+  if day.is_full() {
+    return "Full house! Everyone {got_in}. The next crowd is on its way."
+  }
+
+  left_out = if day.stranded() == 1 { "1 was" } else { "{day.stranded().with_commas()} were" }
+  "Kick-off! {day.inside().with_commas()} {got_in}, and {left_out} cut off. The next crowd is on its way."
 }

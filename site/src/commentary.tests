@@ -1,6 +1,7 @@
 import random
 import ./lessons { Lesson }
-import ./names { walkway }
+import ./match_day { under_way }
+import ./names { close, walkway }
 import ./student { play_at_random }
 
 fn play(edit puzzle: Puzzle, from: Holder, to: Holder) -> Text {
@@ -81,4 +82,28 @@ test "a remark has the new flow, and says that the line has leapt only if it has
     if remark.contains("The line stays") { expect after.is_near == before.is_near }
     if remark.contains("wasn't what held") { expect not before.marked.has(to) }
   }
+}
+
+test "an ending says how many got in, and how many were cut off" {
+  var puzzle = Puzzle(:village), day = under_way(Puzzle(:village))
+  var undisturbed = copy day
+  undisturbed.pass(20_000)
+  expect describe_ending(undisturbed)
+    == "Full house! Everyone got in within 9,283 beats. The next crowd is on its way."
+
+  close(edit puzzle, "Lower", "Pond")
+  day.reroute(puzzle)
+  day.pass(20_000)
+  expect describe_ending(day)
+    == "Kick-off! 79,148 got in within {day.beats.with_commas()} beats, and 852 were cut off. The next crowd is on its way."
+}
+
+test "closing the gate on the last fan ends the evening, and one was cut off" {
+  var puzzle = Puzzle(:riverside), day = MatchDay(Puzzle(:riverside))
+  day.pass(5352)
+  for gate in ["Bandstand", "Terrace", "Arcade", "Orchard"] { close(edit puzzle, gate, "Stadium") }
+  day.reroute(puzzle)
+  expect day.is_over()
+  expect describe_ending(day)
+    == "Kick-off! 79,999 got in within 5,352 beats, and 1 was cut off. The next crowd is on its way."
 }

@@ -1,4 +1,4 @@
-// One evening's crowd, from the first train until everyone is inside.
+// One evening's crowd, from the first train until everyone is inside or cut off.
 import ./puzzle { Puzzle }
 import ./rules/crowd { Crowd, fan_count, has_adapted }
 import ./rules/stewards { Stewards }
@@ -48,14 +48,17 @@ pub fn MatchDay.is_full(self) -> Bool { @inside() == fan_count }
 
 pub fn MatchDay.stranded(self) -> Int { @stewards.stranded(@crowd) }
 
-// The count of beats stops when the last fan is in.
+// Every fan is inside or cut off. It can turn false again, if a way is opened for some of them.
+pub fn MatchDay.is_over(self) -> Bool { @inside() + @stranded() == fan_count }
+
+// The count of beats stops while the evening is over.
 pub fn MatchDay.pass(edit self, beats: F32) {
   claim @crowd.network == old @crowd.network and @stewards == old @stewards
 
   @partial += beats
   while @partial >= 1 {
     @partial -= 1
-    if @is_full() { continue }
+    if @is_over() { continue }
     before = @inside()
     @stewards.direct(edit @crowd)
     @beats += 1

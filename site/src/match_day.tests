@@ -1,5 +1,6 @@
 import graph
 import random
+import ./adviser
 import ./lessons { Lesson }
 import ./names { close, place, walkway }
 import ./student { play_at_random }
@@ -88,21 +89,72 @@ test "an old jam drains away, unless the flow fills every way on from it" {
   }
 }
 
-test "the evening doesn't end without the fans who are cut off" {
-  var puzzle = Puzzle(:village), day = MatchDay(Puzzle(:village))
-  day.pass(600)
-  for _ in 0..4 {
-    puzzle.move(:walkway(walkway(puzzle, "Lower", "Pond")), :spare)
-  }
+// The evening as a page that has just been loaded has it.
+pub fn under_way(puzzle: Puzzle) -> MatchDay {
+  var day = MatchDay(puzzle)
+  day.pass(1164)
+  day
+}
 
+test "the evening ends without the fans who are cut off, and goes on if a way is opened" {
+  var puzzle = Puzzle(:village), day = under_way(Puzzle(:village))
+  close(edit puzzle, "Lower", "Pond")
   day.reroute(puzzle)
+  expect (puzzle.flow.total, day.stranded()) == (5, 852)
   day.pass(20_000)
-  expect day.crowd.on_trains() == 0 and not day.is_full()
-  expect day.inside() + day.stranded() == 80_000
+  expect day.is_over() and not day.is_full() and day.crowd.on_trains() == 0
+  expect (day.inside(), day.stranded()) == (79_148, 852)
+
+  last_beat = day.beats
+  day.pass(1000)
+  expect day.beats == last_beat
 
   day.reroute(Puzzle(:village))
+  expect not day.is_over()
   day.pass(1000)
-  expect day.is_full()
+  expect day.is_over() and day.is_full() and day.beats > last_beat
+}
+
+test "those who were walking to a plaza as it was cut off are left there too" {
+  var puzzle = Puzzle(:village), day = under_way(Puzzle(:village))
+  close(edit puzzle, "Church", "Stadium")
+  day.reroute(puzzle)
+  day.pass(20_000)
+  expect puzzle.flow.total == 6
+  expect day.is_over() and (day.inside(), day.stranded()) == (79_502, 498)
+}
+
+test "the evening waits while every station is cut off" {
+  var puzzle = Puzzle(:village), day = under_way(Puzzle(:village))
+  close(edit puzzle, "Market", "Church")
+  close(edit puzzle, "Pond", "Orchard")
+  day.reroute(puzzle)
+  day.pass(30_000)
+  expect (puzzle.flow.total, day.inside(), day.is_over()) == (0, 8653, false)
+
+  puzzle.move(:spare, :walkway(walkway(puzzle, "Pond", "Orchard")))
+  day.reroute(puzzle)
+  day.pass(80_000)
+  expect day.is_over() and day.is_full()
+}
+
+test "at the adviser's best in Riverside, one evening ends without some, and the next is full" {
+  var puzzle = Puzzle(:riverside), day = under_way(Puzzle(:riverside))
+  while adviser.improvement(puzzle) is some(moves) {
+    for move in moves {
+      puzzle.move(move.from, move.to)
+      day.reroute(puzzle)
+      day.pass(50)
+    }
+  }
+
+  day.pass(5000)
+  expect puzzle.flow.total == 31
+  expect day.is_over() and day.stranded() > 0 and day.inside() + day.stranded() == 80_000
+
+  var next = MatchDay(puzzle)
+  next.pass(5000)
+  expect next.is_full()
 }
 
 test "an evening that begins with a station cut off has a full house from the other" {
@@ -125,5 +177,6 @@ test "whatever a student does, each fan ends up inside or cut off, and just once
 
   day.pass(F32(day.crowd.on_trains() / max(puzzle.flow.total, 1) + 12_000))
   expect day.inside() + day.stranded() == day.crowd.origins.size
+  expect day.is_over() == (puzzle.flow.total > 0)
   expect Set.of(day.crowd.queues.flat_map(queue => queue)).size == day.crowd.origins.size
 }

@@ -72,3 +72,25 @@ pub fn Visit.once_settled(self) -> (Text, Text) {
 pub fn Visit.budget(self) -> Text { @tab.texts(css(".budget p"))[0] }
 
 pub fn Visit.remark(self) -> Text { @tab.texts(css(".remark"))[0] }
+
+// The count of beats, as it's printed.
+pub fn Visit.beats(self) -> Text {
+  after = @tab.texts(css(".attendance .caption"))[0].cut_text("on beat ").1 else panic("no count")
+  after.cut_text(", ").0
+}
+
+// Opens a town, with no beat gone by since its head start.
+pub fn Visit.pause_at(self, lesson: Lesson) -> Visit {
+  @tab.click("Pause")
+  town = @go_to(lesson)
+  wait(400ms)
+  town
+}
+
+pub fn Visit.close(self, walkway: Str) {
+  while @tab.is_visible(walkway) { @tab.press_in(walkway, "-") }
+}
+
+pub fn Visit.draw(self, from: Str, to: Str) {
+  for place in [from, to] { @tab.press_in(place, "enter") }
+}

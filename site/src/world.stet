@@ -27,7 +27,7 @@ const no_river = -1000.0
 // A town opens this many beats into the evening, so that there's already a crowd to see.
 const head_start = 1100.0
 
-// Once the stadium is full, it stays so for this many seconds, and then the next evening begins.
+// Once an evening is over, the match lasts this many seconds, and then the next evening begins.
 const match_seconds = 15.0
 
 // `time` is in seconds. The trains' `timetable` is in beats, so they stop when the crowd does.
@@ -42,7 +42,7 @@ pub type World {
   hand: Hand = Hand {},
   flights: List<Flight> = [],
   fireworks: Fireworks = Fireworks(),
-  seconds_full: F32 = 0,
+  seconds_played: F32 = 0,
   time: F64 = 0.0,
   timetable: F64 = 0.0,
 }
@@ -95,6 +95,9 @@ pub fn World.follow(edit self, puzzle: Puzzle, hand: Hand) {
     if puzzle.is_solved() and not @puzzle.is_solved() { @fireworks.launch(9) }
     @puzzle = puzzle
     @day.reroute(puzzle)
+
+    // Opening a way for fans who were cut off puts off the match, which will start afresh.
+    if not @day.is_over() { @seconds_played = 0 }
     @fans.take_cues(@day.crowd)
   }
 }
@@ -105,7 +108,7 @@ pub fn World.step(edit self, seconds: F32, beats: F32) {
   @time += seconds
   @timetable = (@timetable + beats) % railways.beats_between_trains
   @move_crowd(beats, seconds)
-  if @day.is_full() { @play_match(seconds, beats) }
+  if @day.is_over() { @play_match(seconds, beats) }
   @fireworks.step(seconds)
   @line.follow(@puzzle.flow.is_near, seconds)
   @ease(1 - exp(-seconds * 9))
@@ -122,10 +125,10 @@ fn World.move_crowd(edit self, beats: F32, seconds: F32) {
 
 fn World.play_match(edit self, seconds: F32, beats: F32) {
   if beats == 0 { return }
-  if @seconds_full == 0 { @fireworks.launch(30) }
-  @seconds_full += seconds
-  if @seconds_full > match_seconds {
-    (@day, @seconds_full) = (MatchDay(@puzzle), 0)
+  if @seconds_played == 0 { @fireworks.launch(30) }
+  @seconds_played += seconds
+  if @seconds_played > match_seconds {
+    (@day, @seconds_played) = (MatchDay(@puzzle), 0)
     @fans.take_cues(@day.crowd)
     @fans.follow(@day, @puzzle.town, 0, 0)
   }

@@ -1,7 +1,7 @@
 import random
 import ./draw/fans { has_cues_for, positions }
 import ./lessons { Lesson }
-import ./names { walkway }
+import ./names { close, place, walkway }
 import ./student { play_at_random }
 import ./town { lane_width, plaza_radius }
 
@@ -72,4 +72,51 @@ test "at any pace, each fan is soon drawn on its walkway's paving or at the plac
       expect astray.all(fan => is_at_place(world, puzzle.flow.network.walkways[id].from, dots[fan]))
     }
   }
+}
+
+// The village without Lower's walkway, on the frame when its evening ends.
+fn at_kick_off() -> World {
+  var puzzle = Puzzle(:village), world = World(Puzzle(:village))
+  close(edit puzzle, "Lower", "Pond")
+  world.follow(puzzle, Hand {})
+  world.step(1, 20_000)
+  world
+}
+
+test "those who are cut off stay for the match, and the next evening starts with an empty town" {
+  var world = at_kick_off()
+  lower = place(world.puzzle, "Lower")
+  expect not world.fireworks.sparks(Vec2.zero()).is_empty()
+
+  // A pause holds the match up, and a move that lets nobody through doesn't.
+  world.step(20, 0)
+  var puzzle = copy world.puzzle
+  close(edit puzzle, "Market", "Pond")
+  world.follow(puzzle, Hand {})
+  for _ in 0..14 { world.step(1, 20) }
+  dots = positions(world.fans)
+  expect world.day.crowd.queues[lower].count(fan => is_at_place(world, lower, dots[fan])) == 852
+
+  world.step(0.25, 5)
+  expect (world.day.beats, world.day.crowd.on_trains(), world.day.stranded()) == (0, 80_000, 0)
+  expect has_cues_for(world.fans, world.day.crowd)
+}
+
+test "opening a way in the match puts it off, and a whole one follows when the evening ends again" {
+  var world = at_kick_off()
+  closed = copy world.puzzle
+  for _ in 0..13 { world.step(1, 20) }
+  world.follow(Puzzle(:village), Hand {})
+
+  // Either the way is closed again in a pause, or they all walk in before the next frame.
+  if each(true, false) { world.follow(closed, Hand {}) }
+  world.step(1, 2000)
+  expect world.fireworks.sparks(Vec2.zero()).size > 0
+  for _ in 0..14 {
+    world.step(1, 20)
+    expect world.day.is_over()
+  }
+
+  world.step(0.25, 5)
+  expect world.day.crowd.on_trains() == 80_000
 }

@@ -1,4 +1,5 @@
 // How fast the beats go by, and how far the evening has got.
+import ../commentary
 import ../match_day { MatchDay }
 import ./session
 
@@ -15,6 +16,9 @@ pub var pace = Pace.steady
 var pace_to_resume = Pace.steady
 pub var tally = Tally {}
 
+// The beat on which the evening ended, for as long as it stays over.
+var last_beat: Int? = none
+
 pub fn set_pace(chosen: Pace) {
   @pace = chosen
   if chosen != :paused { @pace_to_resume = chosen }
@@ -25,11 +29,8 @@ pub fn toggle_pause() {
 }
 
 pub fn report(day: MatchDay) {
-  if day.is_full() and day.inside() > @tally.inside {
-    session.tell(
-      "Full house! Everyone got in within {day.beats.with_commas()} beats. The next crowd is on its way."
-    )
-  }
+  if day.is_over() and @last_beat != day.beats { session.tell(commentary.describe_ending(day)) }
+  @last_beat = if day.is_over() { day.beats } else { none }
 
   @tally = Tally {
     inside: day.inside(),
