@@ -259,6 +259,19 @@ test "Show me plays up to the goal, and gives way to the student" {
   expect tab.texts(css(".equation strong")) == ["13"]
 }
 
+test "when Show me gives up short of the goal, it says to start over, and that works" {
+  set_time_limit(8m)
+  town = visit().pause_at(:one_bridge)
+  for from in ["Statue", "Chapel"] { town.draw(from, "Mill") }
+  for from in ["Statue", "Boathouse"] { town.draw(from, "Wharf") }
+  town.tab.click("Show me")
+  expect town.remark()
+    == "The adviser can't get past 12 a beat from here. Start over, and it can reach the goal."
+
+  for button in ["Start over", "Show me"] { town.tab.click(button) }
+  expect becomes_true(2m, () => town.tab.texts(css(".goal")) == ["Goal 18 met"])
+}
+
 test "Start over can still be undone after a look at another town" {
   tab = open_tab("/")
   tab.click("Show me")

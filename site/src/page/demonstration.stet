@@ -10,9 +10,7 @@ pub action run() {
 
   was_solved = session.current.is_solved()
   while was_solved or not session.current.is_solved() {
-    moves = adviser.improvement(session.current) else return session.tell(
-      "The adviser can't get past {session.current.flow.total} a beat from here."
-    )
+    moves = adviser.improvement(session.current) else return give_up()
 
     for move in moves {
       session.move(move.from, move.to)
@@ -21,6 +19,12 @@ pub action run() {
       if session.current != expected { return }
     }
   }
+}
+
+fn give_up() {
+  stuck = "The adviser can't get past {session.current.flow.total} a beat from here."
+  if session.current.is_solved() { return session.tell(stuck) }
+  session.tell("{stuck} Start over, and it can reach the goal.")
 }
 
 pub fn toggle() {
