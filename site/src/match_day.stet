@@ -46,6 +46,8 @@ pub fn MatchDay.inside(self) -> Int { @crowd.queues[@crowd.network.stadium()].si
 
 pub fn MatchDay.is_full(self) -> Bool { @inside() == fan_count }
 
+pub fn MatchDay.is_cut_off(self, place: Size) -> Bool { @stewards.is_dead_end[place] }
+
 pub fn MatchDay.stranded(self) -> Int { @stewards.stranded(@crowd) }
 
 // Every fan is inside or cut off. It can turn false again, if a way is opened for some of them.

@@ -22,7 +22,7 @@ data Sign { walkway: Size, share: Int }
 
 // The signs are in order, from the shortest way to the stadium to the longest. So the first fan in
 // a queue always gets nearer, and the last few can't walk in circles.
-pub type Stewards { signs: List<Sign>, is_dead_end: List<Bool>, doors: Int }
+pub type Stewards { signs: List<Sign>, pub readonly is_dead_end: List<Bool>, doors: Int }
 
 pub fn Stewards.new(flow: Flow, lengths: [Size]) -> Stewards {
   costs =
