@@ -27,9 +27,11 @@ test "the match starts without those who are cut off, and the next evening has a
   expect town.remark().starts_with("Still 5 a beat.")
   expect (fans_inside(town.tab), town.beats()) == (79_148, beats)
   expect town.tab.texts(css(".attendance em")) == ["852 cut off ·"]
+  expect town.tag_at("Lower") == "852 cut off"
 
   wait(2s)
   expect fans_inside(town.tab) == 0 and town.tab.count(css(".attendance em")) == 0
+  expect town.tags().is_empty()
   expect becomes_true(2m, () => town.remark().starts_with("Full house!"))
   expect fans_inside(town.tab) == 80_000
 }
@@ -53,6 +55,7 @@ test "a way that's opened in the match lets the evening go on, to a new remark a
   town.draw("Lower", "Pond")
   wait(5s)
   expect 79_148 < fans_inside(town.tab) < 80_000 and town.beats() != beats
+  expect town.tags().is_empty()
   expect becomes_true(5s, () => town.remark().starts_with("Full house!"))
   wait(14s)
   expect fans_inside(town.tab) == 80_000

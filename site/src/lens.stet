@@ -11,13 +11,17 @@ fn stacks_panels(window: Vec2) -> Bool {
   window.x < 560 or (window.x <= 720 and window.y >= window.x)
 }
 
+fn panels_in(window: Vec2) -> Vec2 {
+  if stacks_panels(window) { stacked_panels } else { wide_panels }
+}
+
 // `scale` is pixels for each pace, and `origin` is where the town's (0, 0) is. In a tall window x
 // and y are swapped, so that the crowd streams down the screen.
 pub data Lens { window: Vec2, origin: Vec2, scale: F32, is_tall: Bool }
 
 pub fn Lens.new(town: Town, window: Vec2) -> Lens {
   (low, high) = bounds(town)
-  panels = if stacks_panels(window) { stacked_panels } else { wide_panels }
+  panels = panels_in(window)
   room = vec2(window.x, max(window.y - panels.x - panels.y, window.y / 2))
   is_tall = room.y > room.x
   fit = room / swapped_if(is_tall, high - low)
@@ -47,6 +51,12 @@ pub fn Lens.to_town(self, pixel: Vec2) -> Vec2 { swapped_if(@is_tall, (pixel - @
 
 pub fn Lens.camera(self) -> Camera2d {
   Camera2d { top_left: @to_town(Vec2.zero()), size: swapped_if(@is_tall, @window) / @scale }
+}
+
+// Whether a rectangle of pixels is all in the window, and clear of the panels.
+pub fn Lens.is_between_panels(self, middle: Vec2, size: Vec2) -> Bool {
+  (low, high, panels) = (middle - size / 2, middle + size / 2, panels_in(@window))
+  low.x >= 0 and high.x <= @window.x and low.y >= panels.x and high.y <= @window.y - panels.y
 }
 
 // About where the bottom panel shows the spare width.

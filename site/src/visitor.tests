@@ -94,3 +94,7 @@ pub fn Visit.close(self, walkway: Str) {
 pub fn Visit.draw(self, from: Str, to: Str) {
   for place in [from, to] { @tab.press_in(place, "enter") }
 }
+
+pub fn Visit.tags(self) -> List<Text> { @tab.texts(css(".tag")) }
+
+pub fn Visit.tag_at(self, place: Str) -> Text? { @tab.texts(css(".tag[aria-label='At {place}']")).first() }

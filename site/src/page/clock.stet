@@ -1,6 +1,8 @@
 // How fast the beats go by, and how far the evening has got.
 import ../commentary
+import ../lessons { Lesson }
 import ../match_day { MatchDay }
+import ../tags { Tag, all_in }
 import ./session
 
 pub table Pace | label: Str | beats_a_second: F32 {
@@ -15,6 +17,11 @@ pub data Tally { inside: Int = 0, arriving: Int = 0, stranded: Int = 0, beats: I
 pub var pace = Pace.steady
 var pace_to_resume = Pace.steady
 pub var tally = Tally {}
+
+// The tags come with each frame, so a town that has just been opened mustn't show the last one's.
+var tagged_town: Lesson? = none
+var latest_tags = List<Tag>()
+pub live tags: List<Tag> = if @tagged_town == session.current.lesson { @latest_tags } else { [] }
 
 // The beat on which the evening ended, for as long as it stays over.
 var last_beat: Int? = none
@@ -31,6 +38,7 @@ pub fn toggle_pause() {
 pub fn report(day: MatchDay) {
   if day.is_over() and @last_beat != day.beats { session.tell(commentary.describe_ending(day)) }
   @last_beat = if day.is_over() { day.beats } else { none }
+  (@tagged_town, @latest_tags) = (session.current.lesson, all_in(day, session.current))
 
   @tally = Tally {
     inside: day.inside(),

@@ -71,4 +71,15 @@ view Reasons() {
     "After a change, more than that may get in for a while. They're a backlog of fans who were "
     "already past the line."
   </p>
+  <h3>"Why a crowd is standing"</h3>
+  <p>
+    "A jam behind the line is waiting to cross it. A tag such as "<b>"260 backlog"</b>" marks an "
+    "old jam of 100 or more beyond the line, and not a narrow place that the line has missed. A "
+    "backlog can stand for as long as the ways on from it are full."
+  </p>
+  <p>
+    "A tag such as "<b>"852 cut off"</b>" counts fans who have no open way to the stadium. Nobody "
+    "gets off a train at a station that's cut off. The match starts without those who are waiting, "
+    "unless you open a way for them."
+  </p>
 }

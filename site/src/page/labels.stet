@@ -1,16 +1,18 @@
-// The words and numbers that lie over the town. They're buttons for the sake of the keyboard, and
-// the pointer goes straight through them.
-import shading { Vec2, vec2 }
-import ../town { Site, plaza_radius }
+// The words and numbers that lie over the town. All but the tags are buttons, for the sake of the
+// keyboard. The pointer goes straight through them.
+import ../layout { Patch }
+import ../tags { Tag }
+import ./clock
 import ./pointer
 import ./session
 
 pub view Labels() {
   <div
     class="labels"
-    class.small={session.framing.scale < 4.5}
-    class.tiny={session.framing.scale < 3.5}
+    class.tiny={not layout.names_plazas(session.framing)}
+    style.font-size="{layout.font_size(session.framing)}px"
   >
+    <Tags/>
     for id in session.current.open_walkways() { <WalkwayLabel id={id}/> }
     for place in 0..session.current.town.sites.size { <PlaceLabel place={place}/> }
   </div>
@@ -49,7 +51,7 @@ fn resize_by_key(id: Size, event: KeyEvent) {
 
 view PlaceLabel(place: Size) {
   site = session.current.town.sites.get(place) else return
-  at = name_position(site)
+  at = layout.name_position(session.current, session.framing, site)
 
   <button
     class="plain place {site.kind.name}"
@@ -62,18 +64,36 @@ view PlaceLabel(place: Size) {
   </button>
 }
 
-// A name goes above or below its place, whichever is farther from the walkways.
-fn name_position(site: Site) -> Vec2 {
-  middle = session.framing.to_window(site.at)
-  drop = vec2(0, plaza_radius * session.framing.scale + 11)
-  if room_around(middle - drop) > room_around(middle + drop) {
-    middle - drop
-  } else {
-    middle + drop
+// The numbers change on each beat, but the tags are laid out again only if the places do.
+view Tags() {
+  live places = clock.tags.map(tag => tag.place)
+  live patches = layout.tag_patches(session.current, session.framing, @places)
+
+  for tag in clock.tags {
+    patch = @patches.get(tag.place) else continue
+    <PlaceTag tag={tag} patch={patch}/>
   }
 }
 
-fn room_around(pixel: Vec2) -> F32 {
-  (point, paths) = (session.framing.to_town(pixel), session.current.town.paths)
-  session.current.open_walkways().map(id => paths[id].distance_to(point)).min() else 0
+// A string ties it to its place, since on a phone it may be nearer to another.
+view PlaceTag(tag: Tag, patch: Patch) {
+  site = session.current.town.sites.get(tag.place) else return
+  home = session.framing.to_window(site.at)
+
+  <svg class="string" class.cut-off={tag.reason == :cut_off} aria-hidden="true">
+    <line x1={home.x} y1={home.y} x2={patch.middle.x} y2={patch.middle.y}/>
+    <circle cx={home.x} cy={home.y} r="2.5"/>
+  </svg>
+  <p
+    class="tag"
+    class.cut-off={tag.reason == :cut_off}
+    role="note"
+    aria-label="At {site.name}"
+    style.left="{patch.middle.x}px"
+    style.top="{patch.middle.y}px"
+    style.width="{patch.size.x}px"
+    style.height="{patch.size.y}px"
+  >
+    <b>{tag.waiting.with_commas()}</b>" {tag.reason.words}"
+  </p>
 }

@@ -1,0 +1,100 @@
+import shading { vec2 }
+import test_tabs { css, wait }
+import ../hand { target_at }
+import ../names { close }
+import ../puzzle { Puzzle }
+import ../visitor { visit }
+
+with test_tabs
+
+test "tags follow each move in a pause, and each beat, and stay with their town" {
+  set_time_limit(8m)
+  town = visit().pause_at(:village)
+  expect town.tags().is_empty()
+  town.close("Lower to Pond")
+  wait(200ms)
+  expect town.tags().size == 1 and town.tag_at("Lower") == "852 cut off"
+  town.tab.click("Undo")
+  wait(200ms)
+  expect town.tags().is_empty()
+
+  town.close("Church to Stadium")
+  town.tab.click("Fast")
+  wait(2s)
+  expect town.tags().size == 1 and town.tag_at("Church") == "498 cut off"
+
+  // No frame has come since the click.
+  town.tab.click("Riverside")
+  expect town.tags().is_empty()
+}
+
+test "a jam is tagged as a backlog once the line has leapt behind it, until it drains" {
+  set_time_limit(8m)
+  town = visit().pause_at(:village)
+  for _ in 0..3 { town.tab.press_in("Church to Stadium", "-") }
+  town.tab.click("Fast")
+  wait(6400ms)
+  expect (town.equation(), town.tags()) == ("2+2+4=8", [])
+  town.tab.press_in("Church to Stadium", "+")
+  wait(6400ms)
+  expect town.equation() == "3+2+4=9"
+  expect town.tags().size == 1 and town.tag_at("Church") == "260 backlog"
+  town.tab.press_in("Church to Stadium", "+")
+  wait(6400ms)
+  expect town.tags().is_empty()
+
+  town.tab.click("How to play")
+  for words in ["260 backlog", "852 cut off", "for as long as the ways on from it are full"] {
+    expect town.tab.has_text(css("dialog"), words)
+  }
+}
+
+test "as they're really laid out, tags fit their words and cover no label, panel or other tag" {
+  set_time_limit(8m)
+  town = visit().pause_at(:riverside)
+  tab = town.tab
+  for gate in ["Bandstand", "Terrace", "Arcade", "Orchard"] { town.close("{gate} to Stadium") }
+  tab.click("Fast")
+  wait(2s)
+  tab.click("Pause")
+  expect town.tags().size == 17 and town.tag_at("Mill") == "1,119 cut off"
+
+  // With one gate open, there are marked walkways too.
+  for is_gate_open in [false, true] {
+    if is_gate_open { town.draw("Terrace", "Stadium") }
+    for (width, height) in [(1280, 800), (390, 844), (360, 640), (844, 390), (667, 375)] {
+      tab.resize(width, height)
+      wait(400ms)
+      boxes = tab.bounding_boxes(css(".tag, .walkway, header > *, footer > *"))
+      for tag in tab.bounding_boxes(css(".tag")) {
+        touched = boxes.count(
+          it => it.x < tag.x + tag.width
+            and tag.x < it.x + it.width
+            and it.y < tag.y + tag.height
+            and tag.y < it.y + it.height
+        )
+        expect (width, touched) == (width, 1)
+        expect 0.0 <= tag.x <= F64(width) - tag.width
+      }
+
+      expect not tab.overflows_horizontally(css(".tag[aria-label='At Arcade']"))
+    }
+  }
+}
+
+test "a click or a drag on a tag does what it would do without it" {
+  set_time_limit(8m)
+  town = visit(667, 375).pause_at(:riverside)
+  for gate in ["Bandstand", "Terrace", "Arcade", "Orchard"] { town.close("{gate} to Stadium") }
+  wait(200ms)
+  corners = town.tab.bounding_boxes(css(".tag"))
+    .map(it => town.lens.to_town(vec2(F32(it.x) + 3, F32(it.y) + 3)))
+  var puzzle = Puzzle(:riverside)
+  for gate in ["Bandstand", "Terrace", "Arcade", "Orchard"] { close(edit puzzle, gate, "Stadium") }
+  at = corners.first_where(it => target_at(puzzle, it) is :holder(_))
+    else panic("no tag is over a walkway")
+  town.drag((at.x, at.y), (at.x, at.y))
+  expect town.budget() == "24 spare + 103 built = 127"
+  town.drag((at.x, at.y), (86, 58))
+  expect town.budget() == "25 spare + 102 built = 127"
+}
