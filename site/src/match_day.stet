@@ -1,7 +1,7 @@
 // One evening's crowd, from the first train until everyone is inside or cut off.
 import ./puzzle { Puzzle }
 import ./rules/crowd { Crowd, fan_count, has_adapted }
-import ./rules/stewards { Stewards }
+import ./rules/stewards { Stewards, spares_dead_ends }
 
 // `partial` is how much of the next beat has gone by, and `arriving` is how many fans got in during
 // the last one.
@@ -12,6 +12,7 @@ pub type MatchDay {
   pub readonly partial: F32 = 0,
   pub readonly arriving: Int = 0,
 }
+  claim @stewards.know(@crowd.network)
 
 // The crowd walks on the puzzle's widths, and is directed by the puzzle's flow.
 pub spec fn MatchDay.follows(self, puzzle: Puzzle) -> Bool {
@@ -56,6 +57,7 @@ pub fn MatchDay.is_over(self) -> Bool { @inside() + @stranded() == fan_count }
 // The count of beats stops while the evening is over.
 pub fn MatchDay.pass(edit self, beats: F32) {
   claim @crowd.network == old @crowd.network and @stewards == old @stewards
+  claim spares_dead_ends(old @crowd, @crowd)
 
   @partial += beats
   while @partial >= 1 {

@@ -97,4 +97,6 @@ pub fn Visit.draw(self, from: Str, to: Str) {
 
 pub fn Visit.tags(self) -> List<Text> { @tab.texts(css(".tag")) }
 
-pub fn Visit.tag_at(self, place: Str) -> Text? { @tab.texts(css(".tag[aria-label='At {place}']")).first() }
+pub fn Visit.tag_at(self, place: Str) -> Text? {
+  @tab.texts(css(".tag[aria-label='At {place}']")).first()
+}

@@ -3,7 +3,8 @@
 import graph
 import ./crowd { Crowd }
 import ./flow { Flow }
-import ./network { max_width }
+import ./network { Network, max_width }
+import ./ways { dead_ends, has_way }
 
 // Trains keep this many fans waiting at each station.
 const station_room = 520
@@ -24,7 +25,15 @@ data Sign { walkway: Size, share: Int }
 // a queue always gets nearer, and the last few can't walk in circles.
 pub type Stewards { signs: List<Sign>, pub readonly is_dead_end: List<Bool>, doors: Int }
 
+// They know just which of this network's places are cut off.
+pub spec fn Stewards.know(self, network: Network) -> Bool {
+  @is_dead_end.size == network.places.size
+    and every place, is_dead_end in @is_dead_end { is_dead_end == not has_way(network, place) }
+}
+
 pub fn Stewards.new(flow: Flow, lengths: [Size]) -> Stewards {
+  claim result.know(flow.network)
+
   costs =
     List.filled_by(lengths.size, id => lengths[id] + if flow.loads[id] > 0 { 0 } else { detour })
   distances = distances_to_stadium(flow, costs)
@@ -40,7 +49,7 @@ pub fn Stewards.new(flow: Flow, lengths: [Size]) -> Stewards {
   ranked.sort_by(entry => entry.0)
   Stewards {
     signs: ranked.map(entry => entry.1),
-    is_dead_end: distances.map(it => it is none),
+    is_dead_end: dead_ends(flow.network),
     doors: flow.total + spare_doors,
   }
 }
@@ -59,8 +68,24 @@ fn distances_to_stadium(flow: Flow, costs: [Int]) -> List<Int?> {
   List.filled_by(places.size, place => paths.cost(place))
 }
 
+// Whoever has got off a train in between did so at a station that has a way to the stadium.
+pub spec fn spares_dead_ends(before: Crowd, after: Crowd) -> Bool {
+  after.network == before.network
+    and after.origins.size >= before.origins.size
+    and every fan, station in after.origins {
+      if fan < before.origins.size {
+        station == before.origins[fan]
+      } else {
+        has_way(before.network, station)
+      }
+    }
+}
+
 // Runs one beat. The trains pass by a station that's cut off.
 pub fn Stewards.direct(self, edit crowd: Crowd) {
+  proved require @know(crowd.network)
+  claim spares_dead_ends(old crowd, crowd)
+
   for place in 0..crowd.queues.size {
     if crowd.network.places[place] != :station or @is_dead_end[place] { continue }
     for _ in 0..min(station_room - crowd.queues[place].size, @doors) { crowd.alight(place) }
