@@ -1,7 +1,9 @@
 // One evening's crowd, from the first train until everyone is inside or cut off.
 import ./puzzle { Puzzle }
 import ./rules/crowd { Crowd, fan_count, has_adapted }
+import ./rules/endings { nobody_is_coming, waiting_cut_off }
 import ./rules/stewards { Stewards, spares_dead_ends }
+import ./rules/ways { has_way }
 
 // `partial` is how much of the next beat has gone by, and `arriving` is how many fans got in during
 // the last one.
@@ -47,17 +49,34 @@ pub fn MatchDay.inside(self) -> Int { @crowd.queues[@crowd.network.stadium()].si
 
 pub fn MatchDay.is_full(self) -> Bool { @inside() == fan_count }
 
-pub fn MatchDay.is_cut_off(self, place: Size) -> Bool { @stewards.is_dead_end[place] }
+pub fn MatchDay.is_cut_off(self, place: Size) -> Bool {
+  require place < @crowd.queues.size
+  claim result == not has_way(@crowd.network, place)
 
-pub fn MatchDay.stranded(self) -> Int { @stewards.stranded(@crowd) }
+  @stewards.is_dead_end[place]
+}
+
+pub fn MatchDay.stranded(self) -> Int {
+  claim result == waiting_cut_off(@crowd)
+
+  @stewards.stranded(@crowd)
+}
 
 // Every fan is inside or cut off. It can turn false again, if a way is opened for some of them.
-pub fn MatchDay.is_over(self) -> Bool { @inside() + @stranded() == fan_count }
+pub fn MatchDay.is_over(self) -> Bool {
+  claim result == nobody_is_coming(@crowd)
+  claim if result { @inside() + waiting_cut_off(@crowd) == 80_000 }
+
+  settled = @inside() + @stranded()
+  proof endings.two_counts_tell(@crowd)
+  settled == fan_count
+}
 
 // The count of beats stops while the evening is over.
 pub fn MatchDay.pass(edit self, beats: F32) {
   claim @crowd.network == old @crowd.network and @stewards == old @stewards
   claim spares_dead_ends(old @crowd, @crowd)
+  claim if old @is_over() { @crowd == old @crowd and @beats == old @beats }
 
   @partial += beats
   while @partial >= 1 {

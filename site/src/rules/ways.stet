@@ -78,3 +78,10 @@ proof fn no_way_leaves(network: Network, is_among: [Bool], place: Size, route: [
     no_way_leaves(network, is_among, network.walkways[route[0]].to, route[1..])
   }
 }
+
+pub proof fn the_stadium_has_a_way(network: Network) {
+  require network.places.has(:stadium)
+  claim has_way(network, network.stadium())
+
+  one_route_will_do(network, network.stadium(), Route { walkways: [] })
+}
