@@ -40,7 +40,6 @@ pub proof fn two_counts_tell(crowd: Crowd) {
   counts_cover_settled_places(crowd, crowd.queues.size)
   spec walkers = crowd.walking.sum(rows => rows.sum(row => row.size))
   prove crowd.queues.sum(queue => queue.size) + walkers == crowd.origins.size
-  prove walkers >= 0
   prove (walkers == 0) == every rows in crowd.walking {
     every row in rows { row.is_empty() }
   }

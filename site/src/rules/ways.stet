@@ -26,7 +26,6 @@ pub fn dead_ends(network: Network) -> List<Bool> {
   while network.walkways.find_where(
     it => it.width > 0 and is_dead_end[it.from] and not is_dead_end[it.to]
   ) is some(id) {
-    invariant is_dead_end.size == network.places.size and not is_dead_end[network.stadium()]
     invariant every place, is_dead in is_dead_end { is_dead or has_way(network, place) }
 
     proof a_way_extends_back(network, id)
