@@ -1,6 +1,8 @@
 import random
+import ./adviser
 import ./geometry { meet_midway }
 import ./names { place, walkway }
+import ./rules/ties { expect_every_narrowest_line_once }
 import ./student { play_at_random }
 
 fn draw(edit puzzle: Puzzle, from: Str, to: Str) {
@@ -69,4 +71,23 @@ test "the flow sends nobody round the ring from Cross by Tower and Library back 
   draw(edit puzzle, "Library", "Cross")
   ring = [("Cross", "Tower"), ("Tower", "Library"), ("Library", "Cross")]
   expect ring.map(((from, to)) => puzzle.flow.loads[walkway(puzzle, from, to)]).has(0)
+}
+
+test "in any town, the ties are those that are found by trying every set of plazas" {
+  set_time_limit(2m)
+  var puzzle = Puzzle(each(Lesson.all)), rng = random.new(0)
+  for _ in 0..3 {
+    expect_every_narrowest_line_once(puzzle.flow.network)
+    play_at_random(edit puzzle, edit rng, 60)
+  }
+}
+
+// The adviser leaves little width unused, so more and more lines tie.
+test "the ties are exact all the way to where the adviser stops" {
+  set_time_limit(2m)
+  var puzzle = Puzzle(each(Lesson.village, Lesson.ring))
+  while adviser.improvement(puzzle) is some(moves) {
+    for move in moves { puzzle.move(move.from, move.to) }
+    expect_every_narrowest_line_once(puzzle.flow.network)
+  }
 }
