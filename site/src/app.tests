@@ -259,6 +259,21 @@ test "Show me plays up to the goal, and gives way to the student" {
   expect tab.texts(css(".equation strong")) == ["13"]
 }
 
+test "the scoreboard says how many lines tie, only where more than one does" {
+  tab = open_tab("/")
+  tab.click("The Ring")
+  expect tab.count(css(".ties")) == 0
+  for _ in 0..2 {
+    tab.click("Show me")
+    wait(5m)
+  }
+
+  expect tab.is_visible("The adviser can't get past 44 a beat from here.")
+  expect tab.texts(css(".ties")) == ["1,024 lines tie"]
+  tab.click("Village")
+  expect tab.count(css(".ties")) == 0
+}
+
 test "when Show me gives up short of the goal, it says to start over, and that works" {
   set_time_limit(8m)
   town = visit().pause_at(:one_bridge)

@@ -2,6 +2,7 @@
 import ./match_day { MatchDay }
 import ./puzzle { Puzzle }
 import ./rules/network { Holder }
+import ./rules/ties { Ties }
 
 pub fn describe(before: Puzzle, after: Puzzle, from: Holder, to: Holder) -> Text {
   rate = "{after.flow.total} a beat"
@@ -34,7 +35,12 @@ pub fn describe(before: Puzzle, after: Puzzle, from: Holder, to: Holder) -> Text
 fn why_no_gain(before: Puzzle, from: Holder, to: Holder) -> Text {
   :walkway(id) = to else return "The crowd can do without that width, and now it's spare."
   if not leads_out(before, to) {
-    "{before.town.walkway_name(id)} wasn't what held the crowd back, so width there doesn't help yet."
+    name = before.town.walkway_name(id)
+    if Ties(before.flow).marks(id) {
+      return "{name} was on a narrowest line, but another is just as narrow."
+    }
+
+    "{name} wasn't what held the crowd back, so width there doesn't help yet."
   } else if leads_out(before, from) {
     "Moving width along the line doesn't change its sum."
   } else {

@@ -23,6 +23,19 @@ test "each kind of move in the village is explained" {
   expect play(edit puzzle, :spare, pond).starts_with("Still 9 a beat. Another set")
 }
 
+test "a walkway that another narrowest line marked isn't said to have been no hindrance" {
+  var puzzle = Puzzle(:riverside)
+  puzzle.move(:spare, :walkway(walkway(puzzle, "Market", "Quay")))
+  expect play(edit puzzle, :spare, :walkway(walkway(puzzle, "Statue", "Arcade")))
+    == "Still 18 a beat. Statue to Arcade was on a narrowest line, but another is just as narrow."
+  expect play(edit puzzle, :spare, :walkway(walkway(puzzle, "North", "Clock")))
+    == "Still 18 a beat. North to Clock wasn't what held the crowd back, so width there doesn't help yet."
+
+  // This one crosses a narrowest line too, but wasn't there to be marked.
+  expect play(edit puzzle, :spare, :walkway(walkway(puzzle, "Arcade", "Orchard")))
+    .starts_with("Still 18 a beat. Arcade to Orchard wasn't")
+}
+
 test "the goal is announced once, as it's reached" {
   var puzzle = Puzzle(:village)
   church: Holder = :walkway(walkway(puzzle, "Market", "Church"))

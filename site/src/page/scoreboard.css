@@ -11,7 +11,8 @@ p { margin: 0; }
 .equation b { width: 1.65em; border-radius: 50%; background: var(--line); color: #03141d; font-weight: 800; line-height: 1.65; animation: arrive 0.5s; }
 .equation strong { color: #fff; font-size: 2.1em; line-height: 1.1; text-shadow: 0 0 16px #35c9ff; animation: arrive 0.5s; }
 .caption { color: var(--dim); font-size: 13px; }
-.goal { margin-left: 10px; padding: 1px 8px; border: 1px solid currentColor; border-radius: 1em; color: var(--gold); white-space: nowrap; }
+.goal, .ties { margin-left: 10px; padding: 1px 8px; border: 1px solid currentColor; border-radius: 1em; color: var(--gold); white-space: nowrap; }
+.ties { color: var(--line); }
 .goal.met { border-color: var(--gold); background: var(--gold); color: #221600; font-weight: 700; }
 
 .attendance { display: grid; gap: 4px; justify-items: end; color: var(--dim); font-variant-numeric: tabular-nums; text-align: right; }

@@ -2,6 +2,7 @@
 import widgets/tabs
 import ../lessons { Lesson }
 import ../rules/crowd { fan_count }
+import ../rules/ties { Ties }
 import ./clock
 import ./pointer
 import ./session
@@ -45,12 +46,19 @@ view Sum() {
     </p>
     <p class="caption">
       "width on the line = most fans a beat"
+      <TieCount/>
       <span class="goal" class.met={puzzle.is_solved()}>
         "Goal {puzzle.lesson.goal}"
         if puzzle.is_solved() { " met" }
       </span>
     </p>
   </div>
+}
+
+view TieCount() {
+  live count = Ties(session.current.flow).lines.size
+
+  if @count > 1 { <span class="ties">"{@count.with_commas()} lines tie"</span> }
 }
 
 view Attendance() {
