@@ -1,4 +1,5 @@
-// Says what a move did to the flow and why, and how an evening ended.
+// Says what a move did to the flow and why, how a hunt stands, and how an evening ended.
+import ./hunt { Hunt }
 import ./match_day { MatchDay }
 import ./puzzle { Puzzle }
 import ./rules/network { Holder }
@@ -52,6 +53,16 @@ fn leads_out(puzzle: Puzzle, holder: Holder) -> Bool {
   :walkway(id) = holder else return false
   walkway = puzzle.flow.network.walkways[id]
   puzzle.flow.is_near[walkway.from] and not puzzle.flow.is_near[walkway.to]
+}
+
+pub fn describe_hunt(hunt: Hunt) -> Text {
+  line = hunt.line
+  if line.is_narrowest() {
+    count = hunt.ties.lines.size
+    return "That's a narrowest line! You've found {hunt.found().with_commas()} of {count.with_commas()}."
+  }
+
+  "Your line crosses {line.width}: the flow of {line.flow.total}, plus {line.unused} unused, plus {line.coming_back} coming back."
 }
 
 pub fn describe_ending(day: MatchDay) -> Text {

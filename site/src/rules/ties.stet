@@ -4,6 +4,7 @@
 // walkway that leads out, and tries its end first beyond the line and then behind it. One choice
 // marks that walkway and the other doesn't, so no line comes up twice.
 import ./flow { Flow }
+import ./line { Line }
 
 // Each line says of each place whether it's behind it.
 pub type Ties { pub readonly flow: Flow, pub readonly lines: List<List<Bool>> }
@@ -53,4 +54,15 @@ fn with_place(take is_among: List<Bool>, place: Size) -> List<Bool> {
 pub fn Ties.marks(self, id: Size) -> Bool {
   walkway = @flow.network.walkways[id]
   walkway.width > 0 and @lines.any(is_near => is_near[walkway.from] and not is_near[walkway.to])
+}
+
+// Which of the ties marks the same walkways as this line, if it's a narrowest one.
+pub fn Ties.position_of(self, line: Line) -> Size? {
+  if not line.is_narrowest() { return none }
+
+  // They're equally wide, so one that marks all of the line's walkways marks no others.
+  @lines.find_where(is_near => line.marked.all(id => {
+    walkway = @flow.network.walkways[id]
+    is_near[walkway.from] and not is_near[walkway.to]
+  }))
 }
