@@ -4,7 +4,7 @@ import gpu
 import graphics { Frame, RenderPass }
 import shading { Vec2, exp, transparent }
 import ./draw/buildings { Lot }
-import ./draw/contour { Contour }
+import ./draw/contour { Contour, bright_ink, hunt_ink }
 import ./draw/fans { Fans }
 import ./draw/film
 import ./draw/fireworks { Fireworks }
@@ -20,6 +20,7 @@ import ./lens { Lens }
 import ./match_day { MatchDay }
 import ./puzzle { Puzzle }
 import ./rules/crowd { has_adapted }
+import ./rules/line { Line }
 
 // A town that has no river has one here, far out of sight.
 const no_river = -1000.0
@@ -31,6 +32,7 @@ const head_start = 1100.0
 const match_seconds = 15.0
 
 // `time` is in seconds. The trains' `timetable` is in beats, so they stop when the crowd does.
+// In a hunt, `hunted` is the student's line, which is drawn in place of the bright one.
 pub type World {
   pub readonly puzzle: Puzzle,
   pub readonly day: MatchDay,
@@ -39,6 +41,7 @@ pub type World {
   decks: List<Deck>,
   plazas: List<Plaza>,
   line: Contour,
+  hunted: Line? = none,
   hand: Hand = Hand {},
   flights: List<Flight> = [],
   fireworks: Fireworks = Fireworks(),
@@ -74,7 +77,7 @@ pub fn World.new(take puzzle: Puzzle) -> World {
   world
 }
 
-pub fn World.follow(edit self, puzzle: Puzzle, hand: Hand) {
+pub fn World.follow(edit self, puzzle: Puzzle, hand: Hand, hunted: Line? = none) {
   // This holds however the puzzle came about: by a move, an undo, a fresh start or another town.
   claim @shows(puzzle)
 
@@ -100,6 +103,19 @@ pub fn World.follow(edit self, puzzle: Puzzle, hand: Hand) {
     if not @day.is_over() { @seconds_played = 0 }
     @fans.take_cues(@day.crowd)
   }
+
+  is_swapped = (hunted is none) != (@hunted is none)
+  if hunted != @hunted { @hunted = hunted }
+
+  // A sweep or a fade from one line to the other would give the bright one away.
+  if is_swapped {
+    @line = Contour(@near_side())
+    @ease(1)
+  }
+}
+
+fn World.near_side(self) -> List<Bool> {
+  if @hunted is some(line) { line.is_near } else { @puzzle.flow.is_near }
 }
 
 pub fn World.step(edit self, seconds: F32, beats: F32) {
@@ -110,7 +126,7 @@ pub fn World.step(edit self, seconds: F32, beats: F32) {
   @move_crowd(beats, seconds)
   if @day.is_over() { @play_match(seconds, beats) }
   @fireworks.step(seconds)
-  @line.follow(@puzzle.flow.is_near, seconds)
+  @line.follow(@near_side(), seconds)
   @ease(1 - exp(-seconds * 9))
   for edit flight in @flights { flight.age += seconds / 0.45 }
   @flights.retain(flight => flight.age < 2)
@@ -136,8 +152,8 @@ fn World.play_match(edit self, seconds: F32, beats: F32) {
 
 // Moves the picture part of the way toward the puzzle.
 fn World.ease(edit self, easing: F32) {
-  for id, edit deck in @decks { deck.follow(@puzzle, id, @hand, easing) }
-  for edit plaza in @plazas { plaza.follow(@puzzle, @hand, easing) }
+  for id, edit deck in @decks { deck.follow(@puzzle, id, @hand, @hunted, easing) }
+  for edit plaza in @plazas { plaza.follow(@puzzle, @hand, @hunted, easing) }
 }
 
 pub fn World.draw(self, canvas: HTMLCanvasElement, lens: Lens) {
@@ -166,7 +182,7 @@ pub fn World.draw(self, canvas: HTMLCanvasElement, lens: Lens) {
     paint(edit pass, gpu.Buffer.of([Stadium { at: setting.stadium }]), setting)
     paint(edit pass, gpu.Buffer.of(stadium.figures(setting)), setting)
     @fans.draw(edit pass, setting)
-    @line.draw(edit pass, line_map, setting)
+    @line.draw(edit pass, line_map, if @hunted is none { bright_ink } else { hunt_ink }, setting)
     paint(edit pass, gpu.Buffer.of(@fireworks.sparks(setting.stadium)), setting)
     @draw_planks(edit pass, lens.spare_pile(), setting)
   })

@@ -1,5 +1,6 @@
 import random
 import ./draw/fans { has_cues_for, positions }
+import ./hunt { Hunt }
 import ./lessons { Lesson }
 import ./names { close, place, walkway }
 import ./student { play_at_random }
@@ -21,6 +22,38 @@ test "the dots and the decks take on each change, even in a pause, and the eveni
       expect (deck.marked > 0.5) == puzzle.flow.marked.has(id)
     }
   }
+}
+
+test "nothing of the bright line is left on a hunt's first frame, in the same town or another" {
+  var world = World(Puzzle(:village))
+  puzzle = Puzzle(each(Lesson.village, Lesson.wrong_way))
+  line = Hunt(puzzle.flow).line
+  world.follow(puzzle, Hand {}, hunted: line)
+  world.step(0.01, 0)
+  expect world.line == Contour(line.is_near)
+  for id, deck in world.decks {
+    expect deck.marked == if line.marked.has(id) { 1 } else { 0 }
+  }
+}
+
+test "a hunt marks the student's walkways and rings their plazas, and leaves the crowd alone" {
+  puzzle = Puzzle(:village)
+  var world = World(puzzle), unhunted = World(puzzle), hunt = Hunt(puzzle.flow)
+  for name in ["Pond", "Market", "Orchard", "Pond"] {
+    expect hunt.change_side(place(puzzle, name))
+    world.follow(puzzle, Hand {}, hunted: hunt.line)
+    world.step(1, 20)
+    unhunted.step(1, 20)
+    expect world.day == unhunted.day
+    for id, deck in world.decks { expect (deck.marked > 0.5) == hunt.line.marked.has(id) }
+    for plaza in world.plazas {
+      expect (plaza.behind > 0.5) == hunt.line.is_near[plaza.place]
+    }
+  }
+
+  world.follow(puzzle, Hand {})
+  expect (world.day, world.line) == (unhunted.day, Contour(puzzle.flow.is_near))
+  expect world.plazas.all(plaza => plaza.behind == 0)
 }
 
 test "a bridge that's narrowed to one lane in a pause has nobody standing beside it" {

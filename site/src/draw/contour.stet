@@ -1,22 +1,27 @@
-// The bright line. It's the shore of a landscape, in which the near side of the cut lies at -1 and
-// the far side at 1. Each walkway pins the land to a slope between its two ends, so the shore
-// crosses a walkway just where those are on different sides.
+// The bright line, or the student's. It's the shore of a landscape, in which the near side of the
+// cut lies at -1 and the far side at 1. Each walkway pins the land to a slope between its two ends,
+// so the shore crosses a walkway just where those are on different sides.
 import gpu
 import graphics { Frame, RenderPass, Texture }
 import shading {
-  Rgba, Vec2, abs, exp, mix, noise, rgb, rgba, saturate, smoothstep, sqrt, transparent, vec2, white,
+  Rgb, Rgba, Vec2, abs, exp, fract, mix, noise, rgb, rgba, saturate, smoothstep, sqrt, transparent,
+  vec2, white,
 }
 import ../geometry { Segment }
 import ../lens { Lens }
 import ../puzzle { Puzzle }
 import ../town { stadium_radii }
 import ./film { extent }
-import ./light { Setting, line_color }
+import ./light { Setting, hunt_color, line_color }
 
 // The landscape is smooth, so a few pixels for each pace are enough to map it.
 const map_detail = 1.6
 
-const near_tint = rgb(0.008, 0, 0.006)
+// `tint` lights the ground behind the line, and `dashes` is how brightly they bridge its gaps.
+pub data Ink { color: Rgb, tint: Rgb, dashes: F32 }
+
+pub const bright_ink = Ink { color: line_color, tint: rgb(0.008, 0, 0.006), dashes: 0 }
+pub const hunt_ink = Ink { color: hunt_color, tint: rgb(0.002, 0.026, 0.008), dashes: 0.8 }
 
 // Each place has two heights: x for the line as it is, and y for where it last was. `leap` fades
 // from 1 after the line has moved.
@@ -101,8 +106,14 @@ fn strength_at(point: Vec2, slopes: [Slope]) -> F32 {
   smoothstep(70, 40, nearest) * (1 - gap * smoothstep(0, 1, nearest_marked - nearest))
 }
 
-// A map of how far each point is from the line (r) and from the last one (g), and of the line's
-// strength there (b).
+fn distance_to_town(point: Vec2, slopes: [Slope]) -> F32 {
+  var nearest: F32 = 1000
+  for slope in slopes { nearest = min(nearest, slope.path.distance_to(point)) }
+  nearest
+}
+
+// A map of how far each point is from the line (r) and from the last one (g), of the line's
+// strength there (b), and of how far it is from the nearest walkway or place (a).
 pub fn Contour.survey(self, edit frame: Frame, puzzle: Puzzle, lens: Lens) -> Texture {
   (slopes, stadium) = (gpu.Buffer.of(@slopes(puzzle)), puzzle.town.stadium())
   size = lens.camera().size * map_detail
@@ -118,21 +129,21 @@ fn survey_at(point: Vec2, slopes: [Slope], stadium: Vec2) -> Rgba {
   east = (height_at(point + vec2(0.1, 0), slopes, stadium) - height) * 10
   south = (height_at(point + vec2(0, 0.1), slopes, stadium) - height) * 10
   distance = height / ((east * east + south * south).map(sqrt) + 0.002)
-  rgba(distance.x, distance.y, strength_at(point, slopes), 1)
+  rgba(distance.x, distance.y, strength_at(point, slopes), distance_to_town(point, slopes))
 }
 
-pub fn Contour.draw(self, edit pass: RenderPass, map: Texture, setting: Setting) {
+pub fn Contour.draw(self, edit pass: RenderPass, map: Texture, ink: Ink, setting: Setting) {
   leap = @leap
   pass.fill_with_alpha(
     :add,
-    pixel => color_at(pixel.position_2d(), map.sample(pixel.uv), leap, setting),
+    pixel => color_at(pixel.position_2d(), map.sample(pixel.uv), leap, ink, setting),
   )
 }
 
-fn color_at(point: Vec2, surveyed: Rgba, leap: F32, setting: Setting) -> Rgba {
+fn color_at(point: Vec2, surveyed: Rgba, leap: F32, ink: Ink, setting: Setting) -> Rgba {
   (distance, strength) = (surveyed.r, surveyed.b)
-  tint = near_tint * smoothstep(0.5, -0.5, distance)
-  afterglow = line_color * setting.stroke(surveyed.g, 0.25) * leap * 0.6
+  tint = ink.tint * smoothstep(0.5, -0.5, distance)
+  afterglow = ink.color * setting.stroke(surveyed.g, 0.25) * leap * 0.6
   if abs(distance) > 20 { return (tint + afterglow * strength).opaque() }
 
   // Two faint threads wander about the core, so that the line crackles.
@@ -141,7 +152,12 @@ fn color_at(point: Vec2, surveyed: Rgba, leap: F32, setting: Setting) -> Rgba {
   threads = setting.stroke(distance + (one - 0.5) * 2.6, 0.09)
     + setting.stroke(distance + (other - 0.5) * 3.2, 0.07)
   halo = exp(-abs(distance) * 2) * 0.7 + exp(-abs(distance) * 0.35) * 0.035 * (0.5 + one)
-  core = line_color.mix(white, 0.25) * setting.stroke(distance, 0.34) * 3.5
+  core = ink.color.mix(white, 0.25) * setting.stroke(distance, 0.34) * 3.5
   flash = 1 + leap.powi(4) * 2.5
-  (tint + (afterglow + (core + line_color * (halo + threads * 0.7)) * flash) * strength).opaque()
+  glow = afterglow + (core + ink.color * (halo + threads * 0.7)) * flash
+
+  // The dashes are spaced by their distance from the walkway that they cross.
+  dash = setting.stroke((fract(surveyed.a / 1.4) - 0.5) * 1.4, 0.8) * smoothstep(8, 6, surveyed.a)
+  bridge = ink.color.mix(white, 0.25) * setting.stroke(distance, 0.3) * dash * ink.dashes
+  (tint + bridge.mix(glow, strength)).opaque()
 }

@@ -30,6 +30,27 @@ test "the line crosses a walkway once if its ends are on different sides, and ot
   }
 }
 
+test "a student's line parts any set of plazas from the rest, in as many pieces as that takes" {
+  var puzzle = Puzzle(each(Lesson.all)), rng = random.new(each(0..4))
+  for _ in 0..8 {
+    is_near = puzzle.flow.network.places.map(
+      kind => kind == :station or (kind == :junction and rng.chance(0.5))
+    )
+    (slopes, stadium) = (Contour(is_near).slopes(puzzle), puzzle.town.stadium())
+    for place, site in puzzle.town.sites {
+      expect (height_at(site.at, slopes, stadium).x < 0) == is_near[place]
+    }
+
+    for id in puzzle.open_walkways() {
+      walkway = puzzle.flow.network.walkways[id]
+      expect crossings(puzzle.town.paths[id], slopes, stadium)
+        == if is_near[walkway.from] != is_near[walkway.to] { 1 } else { 0 }
+    }
+
+    play_at_random(edit puzzle, edit rng, 30)
+  }
+}
+
 test "the line is bright across each marked walkway, and has a gap at each backward one" (
   seed: u16,
 ) {

@@ -8,6 +8,9 @@ pub data Setting { time: F32, pixel: F32, stadium: Vec2, river_x: F32 }
 
 // The line is the only cold, bright thing in town, so that nothing is mistaken for it.
 pub const line_color = rgb(0.04, 0.62, 1)
+
+// In a hunt, the student's line takes its place.
+pub const hunt_color = rgb(0.03, 0.85, 0.16)
 pub const lamp_color = rgb(1, 0.62, 0.28)
 pub const gold = rgb(1, 0.62, 0.1)
 pub const warning = rgb(1, 0.04, 0.05)

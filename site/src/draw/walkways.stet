@@ -3,15 +3,24 @@ import shading { Quad, Rgb, Rgba, Vec2, abs, exp, fract, mix, saturate, smoothst
 import ../geometry { Segment }
 import ../hand { Hand, Target }
 import ../puzzle { Puzzle }
+import ../rules/line { Line }
 import ../town { lane_width }
-import ./light { Setting, Shape, curb, gold, line_color, paving, with_shadow }
+import ./light { Setting, Shape, curb, gold, hunt_color, line_color, paving, with_shadow }
 
 // These numbers ease toward what's true of the walkway. `marked` and `touched` go from 0 to 1.
-pub data Deck { path: Segment, lanes: F32 = 0, marked: F32 = 0, touched: F32 = 0 }
+pub data Deck {
+  path: Segment,
+  lanes: F32 = 0,
+  marked: F32 = 0,
+  mark_color: Rgb = line_color,
+  touched: F32 = 0,
+}
 
-pub fn Deck.follow(edit self, puzzle: Puzzle, id: Size, hand: Hand, easing: F32) {
+pub fn Deck.follow(edit self, puzzle: Puzzle, id: Size, hand: Hand, hunted: Line?, easing: F32) {
+  is_marked = if hunted is some(line) { line.marked.has(id) } else { puzzle.flow.marked.has(id) }
   @lanes = mix(@lanes, F32(puzzle.width_of(id)), easing)
-  @marked = mix(@marked, if puzzle.flow.marked.has(id) { 1 } else { 0 }, easing)
+  @marked = mix(@marked, if is_marked { 1 } else { 0 }, easing)
+  @mark_color = if hunted is none { line_color } else { hunt_color }
 
   target: Target = :holder(:walkway(id))
   is_touched = hand.held == target or (hand.over == target and hand.held is not :place(_))
@@ -28,7 +37,7 @@ pub Deck is Shape {
   fn color_at(self, point: Vec2, setting: Setting) -> Rgba {
     edge = @path.distance_to(point) - @half_width()
     from_line = (point - @path.middle()).dot(@path.heading())
-    rail = curb.mix(line_color * (0.35 + 1.2 * exp(-abs(from_line) * 0.25)), @marked)
+    rail = curb.mix(@mark_color * (0.35 + 1.2 * exp(-abs(from_line) * 0.25)), @marked)
     color = @paving_at(point, setting)
       .mix(rail.mix(gold * 4, @touched), setting.stroke(edge + 0.09, 0.18))
     with_shadow(color, setting.inside(edge), smoothstep(2, -0.5, edge) * 0.75) * saturate(@lanes)
