@@ -1,7 +1,7 @@
 @import "stet/look";
 @palette { color: #ffcf5c; gray: cool }
 
-:root { --line: #9beaff; --gold: #ffcf5c; --dim: #a5accf; }
+:root { --line: #9beaff; --hunt: #6cf593; --gold: #ffcf5c; --dim: #a5accf; }
 html, body { height: 100%; overflow: hidden; background: #0d0f1c; }
 .stage, canvas { position: fixed; inset: 0; width: 100%; height: 100%; }
 .no-gpu { position: fixed; inset: 0; display: grid; place-content: center; }

@@ -24,3 +24,7 @@ pub fn is_curb(color: TestColor) -> Bool { color.r > 65 and color.g > 65 and col
 pub fn is_leaves(color: TestColor) -> Bool { color.g > 30 and color.g > color.r + 12 }
 
 pub fn is_roof(color: TestColor) -> Bool { color.b > 38 and color.b > color.g + 10 }
+
+pub fn is_students_line(color: TestColor) -> Bool {
+  color.g > 200 and color.g > color.r + 15 and color.g > color.b + 15
+}

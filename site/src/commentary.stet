@@ -7,10 +7,7 @@ import ./rules/ties { Ties }
 
 pub fn describe(before: Puzzle, after: Puzzle, from: Holder, to: Holder) -> Text {
   rate = "{after.flow.total} a beat"
-  if after.is_solved() and not before.is_solved() {
-    return "That's the goal: {rate}, on the same budget!"
-  }
-
+  if describe_goal(before, after) is some(news) { return news }
   if after.flow.total == 0 {
     return "There's no way through to the stadium, so everyone waits."
   }
@@ -33,6 +30,11 @@ pub fn describe(before: Puzzle, after: Puzzle, from: Holder, to: Holder) -> Text
   }
 }
 
+pub fn describe_goal(before: Puzzle, after: Puzzle) -> Text? {
+  if before.is_solved() or not after.is_solved() { return none }
+  "That's the goal: {after.flow.total} a beat, on the same budget!"
+}
+
 fn why_no_gain(before: Puzzle, from: Holder, to: Holder) -> Text {
   :walkway(id) = to else return "The crowd can do without that width, and now it's spare."
   if not leads_out(before, to) {
@@ -53,6 +55,11 @@ fn leads_out(puzzle: Puzzle, holder: Holder) -> Bool {
   :walkway(id) = holder else return false
   walkway = puzzle.flow.network.walkways[id]
   puzzle.flow.is_near[walkway.from] and not puzzle.flow.is_near[walkway.to]
+}
+
+pub fn introduce_hunt(hunt: Hunt) -> Text {
+  if hunt.line.is_narrowest() { return describe_hunt(hunt) }
+  "Click or tap a plaza to move it across your green line. Can you get its sum down to the flow of {hunt.line.flow.total}?"
 }
 
 pub fn describe_hunt(hunt: Hunt) -> Text {

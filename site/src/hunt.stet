@@ -40,7 +40,7 @@ pub fn Hunt.change_side(edit self, place: Size) -> Bool {
 }
 
 // When the widths change, the line keeps its plazas, and the finds are forgotten.
-pub fn Hunt.rerouted(self, flow: Flow) -> Hunt { starting_from(Line(flow, @line.is_near)) }
+pub fn Hunt.reroute(edit self, flow: Flow) { self = starting_from(Line(flow, copy @line.is_near)) }
 
 // Puts the line on the next of the ties, and returns its position among them.
 pub fn Hunt.show_next(edit self) -> Size {

@@ -41,10 +41,11 @@ test "a line that's found twice counts once, and a change of widths forgets them
   }
 
   puzzle.move(:walkway(walkway(puzzle, "Market", "Church")), :spare)
-  hunt = hunt.rerouted(puzzle.flow)
+  hunt.reroute(puzzle.flow)
   expect describe_hunt(hunt)
     == "Your line crosses 12: the flow of 11, plus 1 unused, plus 0 coming back."
-  expect describe_hunt(hunt.rerouted(tied)) == "That's a narrowest line! You've found 1 of 5."
+  hunt.reroute(tied)
+  expect describe_hunt(hunt) == "That's a narrowest line! You've found 1 of 5."
 }
 
 test "a plaza that has no open walkway makes no new line, whichever side it's on" {
@@ -68,6 +69,6 @@ test "Show me goes round the ties from the bright one, and finds none of them" {
   }
 
   expect seen.size == 5
-  hunt = hunt.rerouted(Puzzle(:village).flow)
+  hunt.reroute(Puzzle(:village).flow)
   expect hunt.show_next() == 0
 }

@@ -37,10 +37,18 @@ fn room_around(puzzle: Puzzle, lens: Lens, pixel: Vec2) -> F32 {
 }
 
 // Fonts differ, so these sizes are a little more than labels.css needs.
-fn walkway_label(puzzle: Puzzle, lens: Lens, id: Size) -> Patch {
+fn walkway_label(puzzle: Puzzle, lens: Lens, id: Size, is_hunting: Bool = false) -> Patch {
   digits = F32("{puzzle.flow.loads[id]}{puzzle.width_of(id)}".size)
-  ems = if puzzle.flow.marked.has(id) { vec2(2.5, 2.5) } else { vec2(1.6 + digits * 0.7, 1.8) }
-  Patch { middle: lens.to_window(puzzle.town.paths[id].middle()), size: ems * font_size(lens) }
+  (middle, em) = (lens.to_window(puzzle.town.paths[id].middle()), font_size(lens))
+  width = 1.6 + digits * 0.7
+
+  // In a hunt each has room above for "+0", so that nothing shifts when a plaza changes sides.
+  if is_hunting {
+    return Patch { middle: middle - vec2(0, 0.3 * em), size: vec2(width, 2.4) * em }
+  }
+
+  ems = if puzzle.flow.marked.has(id) { vec2(2.5, 2.5) } else { vec2(width, 1.8) }
+  Patch { middle, size: ems * em }
 }
 
 // The plazas, and the names that are shown.
@@ -66,8 +74,14 @@ const tag_ems = vec2(4.6, 2.4)
 
 // Finds a patch for a tag at each of these places, clear of the others, of the walkways' labels and
 // of the middle of every place.
-pub fn tag_patches(puzzle: Puzzle, lens: Lens, places: [Size]) -> Map<Size, Patch> {
-  var taken = puzzle.open_walkways().map(id => walkway_label(puzzle, lens, id))
+pub fn tag_patches(
+  puzzle: Puzzle,
+  lens: Lens,
+  places: [Size],
+  is_hunting: Bool = false,
+) -> Map<Size, Patch> {
+  var taken =
+    puzzle.open_walkways().map(id => walkway_label(puzzle, lens, id, is_hunting: is_hunting))
   taken += puzzle.town.sites.map(site => Patch {
     middle: lens.to_window(site.at),
     size: vec2(6, 6),

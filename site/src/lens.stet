@@ -62,5 +62,5 @@ pub fn Lens.is_between_panels(self, middle: Vec2, size: Vec2) -> Bool {
 // About where the bottom panel shows the spare width.
 pub fn Lens.spare_pile(self) -> Vec2 {
   if not stacks_panels(@window) { return @to_town(vec2(45, @window.y - 45)) }
-  @to_town(vec2(@window.x / 2 - 80, @window.y - 65))
+  @to_town(vec2(@window.x / 2 - 130, @window.y - 65))
 }

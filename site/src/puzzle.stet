@@ -59,7 +59,11 @@ pub fn Puzzle.marked_in_order(self) -> List<Size> {
   // This is the sum that the scoreboard shows.
   claim result.sum(id => @width_of(id)) == @flow.total
 
-  @flow.marked.sorted_by(id => @town.paths[id].middle().y)
+  @in_order(@flow.marked)
+}
+
+pub fn Puzzle.in_order(self, ids: [Size]) -> List<Size> {
+  ids.sorted_by(id => @town.paths[id].middle().y)
 }
 
 pub fn Puzzle.is_solved(self) -> Bool { @flow.total >= @lesson.goal }

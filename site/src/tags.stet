@@ -49,3 +49,8 @@ pub fn all_in(day: MatchDay, puzzle: Puzzle) -> List<Tag> {
 
   tags
 }
+
+// A backlog is beyond the bright line, so its tag would give that away in a hunt.
+pub fn on_show(tags: [Tag], is_hunting: Bool) -> List<Tag> {
+  tags.filter(tag => tag.reason == :cut_off or not is_hunting)
+}

@@ -95,6 +95,16 @@ pub fn Visit.draw(self, from: Str, to: Str) {
   for place in [from, to] { @tab.press_in(place, "enter") }
 }
 
+pub fn Visit.click_on(self, lesson: Lesson, place: Str) {
+  at = position_of(lesson, place)
+  @drag(at, at)
+}
+
+pub fn position_of(lesson: Lesson, place: Str) -> (F32, F32) {
+  site = lesson.town().sites.first_where(it => it.name == place) else panic("no such place")
+  (site.at.x, site.at.y)
+}
+
 pub fn Visit.tags(self) -> List<Text> { @tab.texts(css(".tag")) }
 
 pub fn Visit.tag_at(self, place: Str) -> Text? {

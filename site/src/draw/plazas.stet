@@ -32,7 +32,7 @@ pub Plaza is Shape {
     edge = radius - plaza_radius - @lit * 0.8
     stones = paving * (1.5 - radius * 0.12 + setting.stroke(fract(radius + 0.5) - 0.5, 0.08))
     color = stones.mix((curb * 1.3).mix(gold * 3, @lit), setting.stroke(edge + 0.12, 0.24))
-    ring = hunt_color * setting.stroke(edge - 0.9, 0.5) * @behind * 1.5
+    ring = hunt_color * setting.stroke(edge - 0.35, 0.6) * @behind * 1.5
     with_shadow(color, setting.inside(edge), smoothstep(2, -0.5, edge) * 0.5) + ring.with_alpha(0)
   }
 }

@@ -2,7 +2,7 @@
 import ../commentary
 import ../lessons { Lesson }
 import ../match_day { MatchDay }
-import ../tags { Tag, all_in }
+import ../tags { Tag, all_in, on_show }
 import ./session
 
 pub table Pace | label: Str | beats_a_second: F32 {
@@ -21,7 +21,12 @@ pub var tally = Tally {}
 // The tags come with each frame, so a town that has just been opened mustn't show the last one's.
 var tagged_town: Lesson? = none
 var latest_tags = List<Tag>()
-pub live tags: List<Tag> = if @tagged_town == session.current.lesson { @latest_tags } else { [] }
+
+pub live tags: List<Tag> = if @tagged_town == session.current.lesson {
+  on_show(@latest_tags, session.is_hunting)
+} else {
+  []
+}
 
 // The beat on which the evening ended, for as long as it stays over.
 var last_beat: Int? = none

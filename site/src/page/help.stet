@@ -3,15 +3,17 @@ import widgets/dialog
 import widgets/shortcuts { Command }
 import ./clock
 import ./demonstration
+import ./hunting
 import ./pointer
 import ./session
 
-type Action = pause | undo | show_me | let_go | help
+type Action = pause | undo | show_me | hunt | let_go | help
 
 const commands = [
   Command { id: Action.pause, label: "Pause or go on", keys: "p" },
   Command { id: Action.undo, label: "Undo", keys: "mod+z" },
   Command { id: Action.show_me, label: "Show me, or stop", keys: "s" },
+  Command { id: Action.hunt, label: "Find the line, or end the hunt", keys: "l" },
   Command { id: Action.let_go, label: "Let go", keys: "escape" },
   Command { id: Action.help, label: "How to play", keys: "?" },
 ]
@@ -27,6 +29,7 @@ pub fn press(event: KeyEvent) {
     :pause => clock.toggle_pause()
     :undo => session.step_back()
     :show_me => demonstration.toggle()
+    :hunt => hunting.toggle()
     :let_go => pointer.let_go()
     :help => open()
   }

@@ -18,26 +18,41 @@ pub view Labels() {
   </div>
 }
 
-// A marked walkway is always full, so it shows only its width.
+table Crossing | words: Str {
+  uncrossed    | ""
+  marked       | ", on the line"
+  counted      | ", on your line"
+  backward     | ", crosses your line backward and counts for nothing"
+}
+
+fn crossing_of(id: Size) -> Crossing {
+  match session.hunted {
+    none if session.current.flow.marked.has(id) => :marked
+    some(line) if line.marked.has(id) => :counted
+    some(line) if line.backward.has(id) => :backward
+    else => :uncrossed
+  }
+}
+
+// A walkway on the bright line is always full, so it shows only its width.
 view WalkwayLabel(id: Size) {
   flow = session.current.flow
   walkway = flow.network.walkways.get(id) else return
   at = session.framing.to_window(session.current.town.paths[id].middle())
-  is_marked = flow.marked.has(id)
+  crossing = crossing_of(id)
 
   <button
-    class="plain walkway"
+    class="plain walkway {crossing.name}"
     aria-label={session.current.town.walkway_name(id)}
-    aria-description="Carries {flow.loads[id]} of {walkway.width}{if is_marked { ", on the line" } else { "" }}"
+    aria-description="Carries {flow.loads[id]} of {walkway.width}{crossing.words}"
     on.focus={pointer.focus(:holder(:walkway(id)), session.framing.to_town(at))}
     on.click={pointer.tap(:holder(:walkway(id)))}
     on.keydown={resize_by_key(id, event)}
-    class.marked={is_marked}
     class.full={flow.loads[id] == walkway.width}
     style.left="{at.x}px"
     style.top="{at.y}px"
   >
-    if not is_marked { <small>"{flow.loads[id]}/"</small> }
+    if crossing != :marked { <small>"{flow.loads[id]}/"</small> }
     "{walkway.width}"
   </button>
 }
@@ -52,9 +67,12 @@ fn resize_by_key(id: Size, event: KeyEvent) {
 view PlaceLabel(place: Size) {
   site = session.current.town.sites.get(place) else return
   at = layout.name_position(session.current, session.framing, site)
+  is_behind = session.hunted.map(line => line.is_near.get(place) == true)
 
   <button
     class="plain place {site.kind.name}"
+    class.behind={is_behind == true}
+    aria-description={is_behind.map(it => if it { "Behind your line" } else { "Beyond your line" })}
     on.focus={pointer.focus(:place(place), site.at)}
     on.click={pointer.tap(:place(place))}
     style.left="{at.x}px"
@@ -67,7 +85,8 @@ view PlaceLabel(place: Size) {
 // The numbers change on each beat, but the tags are laid out again only if the places do.
 view Tags() {
   live places = clock.tags.map(tag => tag.place)
-  live patches = layout.tag_patches(session.current, session.framing, @places)
+  live patches =
+    layout.tag_patches(session.current, session.framing, @places, is_hunting: session.is_hunting)
 
   for tag in clock.tags {
     patch = @patches.get(tag.place) else continue

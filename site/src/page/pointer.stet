@@ -54,6 +54,11 @@ pub fn tap(target: Target) {
 }
 
 fn release(is_tap: Bool) {
+  if is_tap and session.is_hunting and @student.held is :place(place) {
+    let_go()
+    return session.change_side(place)
+  }
+
   chosen = @student.release(session.current, is_tap) catch refusal {
     return session.refuse(refusal)
   }

@@ -10,9 +10,13 @@ p { margin: 0; }
 .equation { display: flex; flex-wrap: wrap; gap: 0.3em; align-items: center; justify-content: center; color: var(--dim); font-size: 17px; }
 .equation b { width: 1.65em; border-radius: 50%; background: var(--line); color: #03141d; font-weight: 800; line-height: 1.65; animation: arrive 0.5s; }
 .equation strong { color: #fff; font-size: 2.1em; line-height: 1.1; text-shadow: 0 0 16px #35c9ff; animation: arrive 0.5s; }
+.equation.long { font-size: 14px; }
 .caption { color: var(--dim); font-size: 13px; }
-.goal, .ties { margin-left: 10px; padding: 1px 8px; border: 1px solid currentColor; border-radius: 1em; color: var(--gold); white-space: nowrap; }
+.goal, .ties, .flow-rate { margin-left: 10px; padding: 1px 8px; border: 1px solid currentColor; border-radius: 1em; color: var(--gold); white-space: nowrap; }
 .ties { color: var(--line); }
+.flow-rate { color: #fff; font-weight: 700; }
+.hunting .equation { --line: var(--hunt); }
+.hunting .equation strong { text-shadow: 0 0 16px var(--hunt); }
 .goal.met { border-color: var(--gold); background: var(--gold); color: #221600; font-weight: 700; }
 
 .attendance { display: grid; gap: 4px; justify-items: end; color: var(--dim); font-variant-numeric: tabular-nums; text-align: right; }
@@ -26,6 +30,10 @@ progress { width: 190px; height: 4px; --primary: var(--gold); }
   header { padding-inline: 14px; }
   .towns :global([role="tablist"]) { gap: 0 10px; }
   .equation { font-size: 14px; }
+
+  /* A long sum does without its discs, or it would wrap and push the panel over the town. */
+  .equation.long { gap: 0 0.15em; font-size: 12px; }
+  .equation.long b { width: auto; background: none; color: var(--line); }
   .attendance, .caption { font-size: 11px; }
   progress { width: 130px; }
 }
@@ -36,6 +44,7 @@ progress { width: 190px; height: 4px; --primary: var(--gold); }
   .towns :global([role="tablist"]) { justify-content: safe center; }
   .attendance { display: flex; gap: 12px; justify-content: center; text-align: center; }
   progress { display: none; }
+  .goal, .ties, .flow-rate { margin-left: 4px; padding-inline: 5px; }
 }
 
 /* A phone that's held sideways has no room for the title, or for the panel to stack. */

@@ -2,6 +2,7 @@
 import widgets/tabs
 import ../lessons { Lesson }
 import ../rules/crowd { fan_count }
+import ../rules/line { Line }
 import ../rules/ties { Ties }
 import ./clock
 import ./pointer
@@ -27,7 +28,7 @@ pub view Scoreboard() {
         view label(lesson) { {lesson.title} }
       </tabs.Tabs>
     </div>
-    <Sum/>
+    if session.hunted is some(line) { <HuntSum line={line}/> } else { <Sum/> }
     <Attendance/>
   </header>
 }
@@ -36,23 +37,44 @@ view Sum() {
   puzzle = session.current
 
   <div class="sum">
-    <p class="equation">
-      for k, id in puzzle.marked_in_order() key id {
-        if k > 0 { <span>"+"</span> }
-        <b>"{puzzle.width_of(id)}"</b>
-      }
-      if not puzzle.flow.marked.is_empty() { <span>"="</span> }
-      <strong key={puzzle.flow.total}>"{puzzle.flow.total}"</strong>
-    </p>
+    <Equation marked={puzzle.marked_in_order()} total={puzzle.flow.total}/>
     <p class="caption">
       "width on the line = most fans a beat"
       <TieCount/>
-      <span class="goal" class.met={puzzle.is_solved()}>
-        "Goal {puzzle.lesson.goal}"
-        if puzzle.is_solved() { " met" }
-      </span>
+      <Goal/>
     </p>
   </div>
+}
+
+view HuntSum(line: Line) {
+  <div class="sum hunting">
+    <Equation marked={session.current.in_order(line.marked)} total={line.width}/>
+    <p class="caption">
+      "width on your line"
+      <span class="flow-rate">"Flow {line.flow.total}"</span>
+      <Goal/>
+    </p>
+  </div>
+}
+
+view Equation(marked: [Size], total: Int) {
+  <p class="equation" class.long={marked.size > 7}>
+    for k, id in marked key id {
+      if k > 0 { <span>"+"</span> }
+      <b>"{session.current.width_of(id)}"</b>
+    }
+    if not marked.is_empty() { <span>"="</span> }
+    <strong key={total}>"{total}"</strong>
+  </p>
+}
+
+view Goal() {
+  puzzle = session.current
+
+  <span class="goal" class.met={puzzle.is_solved()}>
+    "Goal {puzzle.lesson.goal}"
+    if puzzle.is_solved() { " met" }
+  </span>
 }
 
 view TieCount() {

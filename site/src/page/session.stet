@@ -1,14 +1,21 @@
-// What the page knows: the puzzle as it stands, and how it's being looked at.
+// What the page knows: the puzzle as it stands, any hunt in it, and how it's being looked at.
 import shading { Vec2, vec2 }
 import extra/undo
 import ../commentary
+import ../hunt { Hunt }
 import ../lens { Lens }
 import ../lessons { Lesson, introduction }
 import ../puzzle { Puzzle, Refusal }
+import ../rules/line { Line }
 import ../rules/network { Holder }
 
 pub var current = Puzzle(:riverside)
 pub var history = undo.History<Puzzle>.new()
+
+// A hunt is kept apart from the puzzle, so Undo knows nothing of it.
+var hunt: Hunt? = none
+pub live is_hunting = @hunt is not none
+pub live hunted: Line? = @hunt?.line
 
 // The sentence that's shown under the town.
 pub data Remark { text: Text, is_refusal: Bool = false }
@@ -28,6 +35,7 @@ pub fn open(lesson: Lesson) {
   @set_aside[@current.lesson] = (@current, @history)
   (@current, @history) =
     @set_aside.swap_remove(lesson) else (Puzzle(lesson), undo.History<Puzzle>.new())
+  if @is_hunting { return start_hunt() }
   if @current.flow.network == @current.town.network { return tell(introduction(lesson)) }
   tell("This town is as you left it, at {@current.flow.total} a beat.")
 }
@@ -40,17 +48,53 @@ pub fn move(from: Holder, to: Holder) {
   if from == to { return }
   before = copy @current
   @current.move(from, to) catch refusal { return refuse(refusal) }
-  tell(commentary.describe(before, @current, from, to))
+  if @is_hunting {
+    reroute_hunt()
+    if commentary.describe_goal(before, @current) is some(news) { tell("{news} {@remark.text}") }
+  } else {
+    tell(commentary.describe(before, @current, from, to))
+  }
+
   @history.record(before)
 }
 
 pub fn step_back() {
-  if @history.undo(edit @current) {
-    tell("Undone, and the flow is {@current.flow.total} a beat.")
-  }
+  if not @history.undo(edit @current) { return }
+  if @is_hunting { return reroute_hunt() }
+  tell("Undone, and the flow is {@current.flow.total} a beat.")
 }
 
 pub fn start_over() {
   @history.change(edit @current, (edit it) => { it = Puzzle(it.lesson) })
+  if @is_hunting { return reroute_hunt() }
   tell(introduction(@current.lesson))
+}
+
+pub fn start_hunt() {
+  begun = Hunt(@current.flow)
+  tell(commentary.introduce_hunt(begun))
+  @hunt = begun
+}
+
+pub fn end_hunt() {
+  @hunt = none
+  tell("The hunt is over, and the bright line is back.")
+}
+
+pub fn change_side(place: Size) {
+  if edit @hunt is some(hunt) {
+    if hunt.change_side(place) { return tell(commentary.describe_hunt(hunt)) }
+    @remark = Remark {
+      text: "The stations stay behind your line, and the stadium beyond it.",
+      is_refusal: true,
+    }
+  }
+}
+
+// Start over may have changed no width, and then the finds still stand.
+fn reroute_hunt() {
+  if edit @hunt is some(hunt) and hunt.line.flow.network != @current.flow.network {
+    hunt.reroute(@current.flow)
+    tell(commentary.describe_hunt(hunt))
+  }
 }

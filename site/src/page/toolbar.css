@@ -1,4 +1,4 @@
-footer { position: fixed; inset: auto 0 0; display: grid; grid-template-columns: auto 1fr auto; gap: 6px 24px; align-items: center; padding: 30px 22px 14px; background: linear-gradient(transparent, #070813f2 50%); pointer-events: none; }
+footer { position: fixed; inset: auto 0 0; display: grid; grid-template-columns: auto 1fr auto auto; gap: 6px; align-items: center; padding: 30px 22px 14px; background: linear-gradient(transparent, #070813f2 50%); pointer-events: none; }
 p { margin: 0; }
 
 .budget { min-width: 180px; color: var(--dim); font-size: 13px; }
@@ -6,15 +6,19 @@ p { margin: 0; }
 .planks { display: flex; gap: 4px; align-items: center; height: 26px; }
 .planks i { width: 8px; height: 22px; border-radius: 3px; background: var(--gold); box-shadow: 0 0 10px #ffb83080; }
 
-.words { display: grid; gap: 3px; line-height: 1.3; text-align: center; text-wrap: balance; }
+.words { display: grid; gap: 3px; margin-inline: 18px; line-height: 1.3; text-align: center; text-wrap: balance; }
 .hint { color: var(--dim); font-size: 12px; }
 .remark { color: #f1f3ff; font-size: 15px; }
 .remark.refusal { color: #ff9ca7; }
 .buttons { display: flex; gap: 6px; align-items: center; justify-content: center; pointer-events: auto; }
 .show-me { min-width: 6.2em; }
+.find { border: 1px solid var(--hunt); background: #0b0d1c; color: var(--hunt); white-space: nowrap; pointer-events: auto; }
+.find[aria-pressed="true"] { background: var(--hunt); color: #03141d; }
 
 @media (max-width: 1100px) {
-  footer { gap: 6px 12px; padding-inline: 14px; }
+  footer { padding-inline: 14px; }
+  .words { margin-inline: 6px; }
+  .find { padding-inline: 8px; font-size: 13px; }
   .remark { font-size: 13px; }
   .buttons { gap: 2px; }
 }
@@ -23,14 +27,25 @@ p { margin: 0; }
   .hint { display: none; }
 }
 
+/* The buttons leave no room for the remark beside them, so it goes above. */
+@media (max-width: 900px) {
+  footer { grid-template-columns: minmax(0, 1fr) auto auto; row-gap: 0; padding-bottom: 8px; }
+  .words { grid-column: 1 / -1; order: -1; margin: 0; }
+}
+
 @media (max-width: 720px) {
-  footer { grid-template-columns: minmax(0, 1fr); padding: 20px 8px 8px; }
-  .words { order: -1; }
+  footer { grid-template-columns: minmax(0, 1fr) auto; gap: 4px 10px; padding: 20px 8px 8px; }
   .budget { display: flex; gap: 10px; align-items: center; justify-content: center; }
+  .budget p { white-space: nowrap; }
+  .planks { gap: 2px; min-width: 0; line-height: 1; }
+  .find { min-height: 0; height: 30px; padding-block: 0; }
+  .buttons { grid-column: 1 / -1; }
 }
 
 @media (min-width: 560px) and (max-width: 720px) and (orientation: landscape) {
-  footer { grid-template-columns: minmax(0, 1fr) auto; row-gap: 0; padding-bottom: 4px; }
-  .words { grid-column: 1 / -1; }
-  .budget { display: block; }
+  footer { grid-template-columns: minmax(0, 1fr) auto auto; gap: 0 4px; padding-bottom: 4px; }
+  .budget { display: block; min-width: 0; font-size: 12px; }
+  .find { height: 32px; }
+  .show-me { min-width: 5.4em; padding-inline: 8px; font-size: 13px; }
+  .buttons { grid-column: auto; }
 }

@@ -3,6 +3,7 @@ import icons { Icon }
 import ./clock { Pace }
 import ./demonstration
 import ./help
+import ./hunting
 import ./session
 
 pub view Toolbar() {
@@ -13,9 +14,16 @@ pub view Toolbar() {
         {session.remark.text}
       </p>
       <p class="hint">
-        "Click a walkway to widen it · drag between walkways to move width · drag between places to draw"
+        if session.is_hunting {
+          "Click a plaza to change its side · click a walkway to widen it · drag between places to draw"
+        } else {
+          "Click a walkway to widen it · drag between walkways to move width · drag between places to draw"
+        }
       </p>
     </div>
+    <button class="find" aria-pressed={session.is_hunting} on.click={hunting.toggle()}>
+      "Find the line"
+    </button>
     <div class="buttons">
       <button class="primary show-me" on.click={demonstration.toggle()}>
         if demonstration.run.running { "Stop" } else { "Show me" }

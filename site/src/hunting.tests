@@ -1,0 +1,170 @@
+// A hunt, as the page shows it.
+import test_tabs { css, open_tab, wait }
+import ./colors { is_line, is_students_line }
+import ./visitor { Visit, fans_inside, visit }
+
+with test_tabs
+
+const stay_put = "The stations stay behind your line, and the stadium beyond it."
+
+fn found(count: Int, ties: Int) -> Text {
+  "That's a narrowest line! You've found {count} of {ties}."
+}
+
+fn flow_of(town: Visit) -> List<Text> { town.tab.texts(css(".flow-rate")) }
+
+test "clicks move plazas across the student's line, and change nothing else" {
+  set_time_limit(8m)
+  town = visit().pause_at(:village)
+  tab = town.tab
+  before = (fans_inside(tab), town.beats())
+  tab.click("Find the line")
+  expect town.remark().starts_with("Click or tap a plaza")
+  expect (town.equation(), flow_of(town)) == ("8+4=12", ["Flow 9"])
+  expect tab.texts(css(".walkway")) == ["5/8", "4/4", "2/2", "3/3", "6/7", "3/5", "6/9"]
+  expect tab.count(css(".marked")) == 0 and tab.texts(css(".counted")) == ["5/8", "4/4"]
+  expect tab.attribute("Market to Church", "aria-description") == "Carries 3 of 3"
+
+  town.click_on(:village, "Pond")
+  expect town.equation() == "8+7=15" and tab.name_of(css(".backward")) == "Market to Pond"
+  expect town.remark() == "Your line crosses 15: the flow of 9, plus 4 unused, plus 2 coming back."
+  expect tab.texts(css(".behind")) == ["Upper", "Lower", "Pond"]
+  town.click_on(:village, "Market")
+  expect town.remark() == "Your line crosses 10: the flow of 9, plus 1 unused, plus 0 coming back."
+  town.click_on(:village, "Pond")
+  expect (town.equation(), town.remark()) == ("3+2+4=9", found(1, 1))
+  for place in ["Upper", "Stadium"] {
+    town.click_on(:village, place)
+    expect (town.equation(), town.remark()) == ("3+2+4=9", stay_put)
+  }
+
+  wait(400ms)
+  expect tab.is_disabled("Undo") and town.budget() == "3 spare + 38 built = 41"
+  expect (fans_inside(tab), town.beats()) == before
+}
+
+test "by the keys alone, a plaza gets a piece of line to itself, and the bright line comes back" {
+  set_time_limit(8m)
+  town = visit().pause_at(:village)
+
+  // The walkway that this begins is dropped when the hunt starts.
+  town.tab.press_in("Church", "enter")
+  town.tab.press("l")
+  town.tab.press_in("Orchard", "enter")
+  expect town.equation() == "8+9+4=21"
+  expect town.remark() == "Your line crosses 21: the flow of 9, plus 6 unused, plus 6 coming back."
+  expect town.tab.attribute("Orchard", "aria-description") == "Behind your line"
+  expect town.tab.attribute("Pond", "aria-description") == "Beyond your line"
+  wait(3s)
+  town.look()
+  expect town.colors_along((78, 56), (82, 56)).any(is_students_line)
+  expect town.colors_along((104, 55), (108, 55)).any(is_students_line)
+  expect not town.colors_along((78, 30), (83, 30)).any(is_line)
+
+  town.tab.press("l")
+  expect town.equation() == "3+2+4=9" and town.tab.count(css(".marked")) == 3
+  town.look()
+  expect town.colors_along((78, 30), (83, 30)).any(is_line)
+  town.tab.press("l")
+  expect town.equation() == "8+4=12"
+}
+
+test "the finds are counted, until the widths change by a move, an undo or a fresh start" {
+  set_time_limit(8m)
+  town = visit().pause_at(:village)
+  tab = town.tab
+  for to in ["Pond", "Church", "Church"] { tab.press_in("Market to {to}", "+") }
+  expect town.equation() == "8+4=12" and tab.texts(css(".ties")) == ["5 lines tie"]
+  tab.click("Find the line")
+  expect town.remark() == found(1, 5) and tab.count(css(".ties")) == 0
+  for (place, count) in [("Market", 2), ("Pond", 3), ("Pond", 3), ("Church", 4), ("Pond", 5)] {
+    town.click_on(:village, place)
+    expect town.remark() == found(count, 5)
+  }
+
+  tab.press_in("Market to Church", "-")
+  expect town.remark() == "Your line crosses 12: the flow of 11, plus 1 unused, plus 0 coming back."
+  tab.click("Undo")
+  expect town.remark() == found(1, 5)
+  tab.click("Start over")
+  expect town.remark() == "Your line crosses 12: the flow of 9, plus 3 unused, plus 0 coming back."
+  expect tab.texts(css(".behind")) == ["Upper", "Lower", "Market", "Pond", "Church"]
+
+  // With nothing to put back, it still doesn't speak of the bright line.
+  tab.click("Start over")
+  expect town.remark().starts_with("Your line crosses 12")
+}
+
+test "a place keeps its cut off tag, and with no way through the line is a narrowest one at 0" {
+  set_time_limit(8m)
+  town = visit().pause_at(:village)
+  for walkway in ["Church to Stadium", "Market to Church"] { town.close(walkway) }
+  wait(200ms)
+  tag = town.tag_at("Church") else panic("Church has no tag")
+  expect town.equation() == "2+4=6" and town.tab.count(css(".ties")) == 0
+  town.tab.click("Find the line")
+  wait(200ms)
+  expect town.tag_at("Church") == tag and tag.ends_with("cut off")
+  for place in ["Market", "Church"] {
+    town.click_on(:village, place)
+    expect (town.equation(), town.remark()) == ("2+4=6", found(1, 1))
+  }
+
+  for walkway in ["Lower to Pond", "Market to Pond"] { town.close(walkway) }
+  expect (town.equation(), flow_of(town), town.remark()) == ("0", ["Flow 0"], found(1, 1))
+}
+
+test "a backlog's tag goes in a hunt, and the hunt goes on unspoiled in another town" {
+  set_time_limit(8m)
+  town = visit().pause_at(:village)
+  for _ in 0..3 { town.tab.press_in("Church to Stadium", "-") }
+  town.tab.click("Fast")
+  wait(6400ms)
+  town.tab.press_in("Church to Stadium", "+")
+  wait(6400ms)
+  expect town.tag_at("Church") == "260 backlog"
+  for tags in [0, 1, 0] {
+    town.tab.click("Find the line")
+    expect town.tags().size == tags
+  }
+
+  next = town.go_to(:wrong_way)
+  expect next.equation().ends_with("=21") and flow_of(next) == ["Flow 16"]
+  expect next.remark().starts_with("Click or tap a plaza") and next.tab.count(css(".marked")) == 0
+
+  // This is the town's first frame.
+  next.tab.set_gpu_drawing(true)
+  wait(200ms)
+  next.tab.set_gpu_drawing(false)
+  expect next.colors_along((25, 12), (33, 12)).any(is_students_line)
+  expect not next.colors_along((60, 24.5), (60, 26.5)).any(is_line)
+
+  for place in ["Tower", "Library", "Museum", "Forge", "Brewery"] {
+    next.click_on(:wrong_way, place)
+  }
+
+  expect (next.equation(), next.remark()) == ("4+2+3+3+4=16", found(1, 1))
+  expect next.tab.count(css(".backward")) == 3
+}
+
+test "in a hunt, a refusal and the goal are told as ever" {
+  set_time_limit(8m)
+  town = visit().pause_at(:village)
+  town.tab.click("Find the line")
+  for walkway in ["Market to Church", "Market to Church", "Lower to Pond", "Lower to Pond"] {
+    town.tab.press_in(walkway, "+")
+  }
+
+  expect town.remark() == "There's no spare width. Take some from another walkway."
+  town.drag((48, 23.5), (47, 62))
+  town.drag((109, 60.5), (79, 63))
+  expect town.tab.texts(css(".goal")) == ["Goal 13 met"]
+  expect town.remark() == "That's the goal: 13 a beat, on the same budget! {found(1, 7)}"
+}
+
+test "starting a hunt stops Show me" {
+  tab = open_tab("/")
+  for button in ["Show me", "Find the line"] { tab.click(button) }
+  wait(1m)
+  expect tab.is_visible("Show me") and tab.texts(css(".budget b")) == ["3 spare"]
+}
