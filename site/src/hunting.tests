@@ -168,3 +168,40 @@ test "starting a hunt stops Show me" {
   wait(1m)
   expect tab.is_visible("Show me") and tab.texts(css(".budget b")) == ["3 spare"]
 }
+
+test "Show me goes round the narrowest lines, and moves no width" {
+  set_time_limit(8m)
+  town = visit()
+  tab = town.tab
+  tab.press_in("Market to Quay", "+")
+  expect town.equation() == "4+2+4+3+2+3=18" and tab.texts(css(".ties")) == ["3 lines tie"]
+  tab.click("Find the line")
+  for k, sum in ["4+2+4+3+2+3", "4+3+6+2+3", "4+3+7+4", "4+2+4+3+2+3"] {
+    tab.click("Show me")
+    expect (town.remark(), town.equation()) == ("Narrowest line {k % 3 + 1} of 3.", "{sum}=18")
+  }
+
+  wait(3s)
+  expect town.budget() == "3 spare + 124 built = 127"
+
+  // Only the line that the student comes back to is a find.
+  for _ in 0..2 { tab.press_in("Terrace", "enter") }
+  expect town.remark() == found(1, 3)
+
+  tab.click("Find the line")
+  tab.press_in("Statue to Arcade", "+")
+  expect town.remark()
+    == "Still 18 a beat. Statue to Arcade was on a narrowest line, but another is just as narrow."
+  expect tab.texts(css(".ties")) == ["2 lines tie"]
+  tab.press_in("North to Clock", "+")
+  expect town.remark()
+    .starts_with("Still 18 a beat. North to Clock wasn't what held the crowd back")
+}
+
+test "a hunt goes on when its own town's tab is clicked, and starts anew in another town" {
+  tab = open_tab("/")
+  for button in ["Find the line", "Show me", "Riverside"] { tab.click(button) }
+  expect tab.texts(css(".equation strong")) == ["17"]
+  for button in ["Village", "Riverside"] { tab.click(button) }
+  expect tab.texts(css(".equation strong")) == ["30"]
+}

@@ -27,6 +27,8 @@ fn give_up() {
   session.tell("{stuck} Start over, and it can reach the goal.")
 }
 
+// In a hunt, Show me moves the student's line, and no width.
 pub fn toggle() {
+  if session.is_hunting { return session.show_next_line() }
   if run.running { run.stop() } else { run() }
 }

@@ -91,6 +91,13 @@ pub fn change_side(place: Size) {
   }
 }
 
+pub fn show_next_line() {
+  if edit @hunt is some(hunt) {
+    number = hunt.show_next() + 1
+    tell("Narrowest line {number.with_commas()} of {hunt.ties.lines.size.with_commas()}.")
+  }
+}
+
 // Start over may have changed no width, and then the finds still stand.
 fn reroute_hunt() {
   if edit @hunt is some(hunt) and hunt.line.flow.network != @current.flow.network {
