@@ -1,15 +1,14 @@
 import random
 import shading { vec2 }
-import test_tabs { BrowserTab, becomes_true, css, open_tab, wait }
+import test_tabs { becomes_true, css, open_tab, wait }
 import ./adviser
 import ./colors {
   is_amber, is_curb, is_grass, is_leaves, is_line, is_red, is_roof, is_violet, is_water,
 }
 import ./draw/buildings
-import ./lens { Lens }
 import ./lessons { Lesson, introduction }
 import ./puzzle { Puzzle }
-import ./visitor { fans_inside, number_in, visit }
+import ./visitor { expect_town_between_panels, fans_inside, number_in, visit }
 
 with test_tabs
 
@@ -407,18 +406,6 @@ test "the panels fit a small window" {
   }
 
   expect not tab.overflows_horizontally(css("[role=tablist]"))
-}
-
-fn expect_town_between_panels(tab: BrowserTab, lesson: Lesson, width: Int, height: Int) {
-  tab.resize(width, height)
-  lens = Lens(lesson.town(), vec2(F32(width), F32(height)))
-  above = tab.bounding_boxes(css("header > *"))
-  below = tab.bounding_boxes(css("footer > *"))
-  for site in lesson.town().sites {
-    y = F64(lens.to_window(site.at).y)
-    is_clear = above.all(box => box.y + box.height < y) and below.all(box => y < box.y)
-    expect (width, height, is_clear) == (width, height, true)
-  }
 }
 
 test "in windows of many shapes, every place is between the panels as they're really laid out" {

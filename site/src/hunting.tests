@@ -1,7 +1,7 @@
 // A hunt, as the page shows it.
 import test_tabs { css, open_tab, wait }
 import ./colors { is_line, is_students_line }
-import ./visitor { Visit, fans_inside, visit }
+import ./visitor { Visit, expect_town_between_panels, fans_inside, visit }
 
 with test_tabs
 
@@ -204,4 +204,50 @@ test "a hunt goes on when its own town's tab is clicked, and starts anew in anot
   expect tab.texts(css(".equation strong")) == ["17"]
   for button in ["Village", "Riverside"] { tab.click(button) }
   expect tab.texts(css(".equation strong")) == ["30"]
+}
+
+test "on a phone, taps move plazas, and a drag draws a walkway and moves neither end" {
+  set_time_limit(8m)
+  town = visit(390, 800, by_touch: true).pause_at(:village)
+  town.tab.tap("Find the line")
+  for (place, sum) in [("Pond", "8+7=15"), ("Market", "3+7=10"), ("Pond", "3+2+4=9")] {
+    town.touch(:village, place, place)
+    expect town.equation() == sum
+  }
+
+  expect town.remark() == found(1, 1)
+  for place in ["Upper", "Stadium"] {
+    town.touch(:village, place, place)
+    expect town.remark() == stay_put
+  }
+
+  expect town.tab.is_disabled("Undo") and town.budget() == "3 spare + 38 built = 41"
+  town.touch(:village, "Church", "Orchard")
+  expect town.tab.texts("Church to Orchard") is [label] and label.ends_with("/1")
+  expect town.budget() == "2 spare + 39 built = 41"
+  expect town.tab.texts(css(".behind")) == ["Upper", "Lower", "Market"]
+}
+
+test "with a long sum and a large pile, a small window still has room for every button" {
+  set_time_limit(8m)
+  town = visit().pause_at(:riverside)
+  tab = town.tab
+  for walkway in ["Quay to Statue", "Mill to Chapel"] { town.close(walkway) }
+  tab.click("Find the line")
+  for place in ["Market", "Fountain", "Tannery", "Chapel", "Statue", "Boathouse", "Terrace"] {
+    tab.press_in(place, "enter")
+  }
+
+  expect tab.count(css(".equation b")) == 12
+  for (width, height) in [(360, 740), (568, 320), (667, 375), (730, 500), (901, 600), (1101, 600)] {
+    tab.resize(width, height)
+    wait(600ms)
+    boxes = tab.bounding_boxes(css("footer button, .budget p, .planks i, .remark"))
+    for box in boxes {
+      expect (width, boxes.count(it => it.overlaps(box))) == (width, 1)
+      expect 0.0 <= box.x <= F64(width) - box.width
+    }
+
+    expect_town_between_panels(tab, :riverside, width, height)
+  }
 }

@@ -1,7 +1,9 @@
 // Where the names and the tags go in the window. It's all in pixels.
 import math { tau }
 import shading { Vec2, direction, vec2 }
-import ./lens { Lens }
+import ./draw/railways
+import ./geometry { Segment }
+import ./lens { Lens, swapped_if }
 import ./puzzle { Puzzle }
 import ./town { Site, plaza_radius }
 
@@ -13,27 +15,35 @@ fn Patch.overlap(self, other: Patch) -> F32 {
   max(high.x - low.x, 0) * max(high.y - low.y, 0)
 }
 
+fn Patch.is_clear_of(self, others: [Patch]) -> Bool { others.all(other => @overlap(other) == 0) }
+
+fn Patch.distance_to(self, pixel: Vec2) -> F32 {
+  ((pixel - @middle).abs() - @size / 2).max(Vec2.zero()).length()
+}
+
 pub fn font_size(lens: Lens) -> F32 {
   if lens.scale < 4.5 { 10 } else { 13 }
 }
 
-// A phone has no room to name the plazas.
-pub fn names_plazas(lens: Lens) -> Bool { lens.scale >= 3.5 }
-
-// A name goes above or below its place, whichever is farther from the walkways.
+// A name usually goes above or below its place, whichever is farther from the walkways.
 pub fn name_position(puzzle: Puzzle, lens: Lens, site: Site) -> Vec2 {
   middle = lens.to_window(site.at)
   drop = vec2(0, plaza_radius * lens.scale + 11)
-  if room_around(puzzle, lens, middle - drop) > room_around(puzzle, lens, middle + drop) {
+  paths = open_paths(puzzle)
+  if room_around(paths, lens, middle - drop) > room_around(paths, lens, middle + drop) {
     middle - drop
   } else {
     middle + drop
   }
 }
 
-fn room_around(puzzle: Puzzle, lens: Lens, pixel: Vec2) -> F32 {
-  (point, paths) = (lens.to_town(pixel), puzzle.town.paths)
-  puzzle.open_walkways().map(id => paths[id].distance_to(point)).min() else 0
+fn open_paths(puzzle: Puzzle) -> List<Segment> {
+  puzzle.open_walkways().map(id => puzzle.town.paths[id])
+}
+
+fn room_around(paths: [Segment], lens: Lens, pixel: Vec2) -> F32 {
+  point = lens.to_town(pixel)
+  paths.map(path => path.distance_to(point)).min() else 0
 }
 
 // Fonts differ, so these sizes are a little more than labels.css needs.
@@ -51,22 +61,89 @@ fn walkway_label(puzzle: Puzzle, lens: Lens, id: Size, is_hunting: Bool = false)
   Patch { middle, size: ems * em }
 }
 
-// The plazas, and the names that are shown.
-fn scenery(puzzle: Puzzle, lens: Lens) -> List<Patch> {
-  var patches = List<Patch>()
-  for site in puzzle.town.sites {
-    if site.kind == :stadium { continue }
-    patches.push(Patch {
-      middle: lens.to_window(site.at),
-      size: vec2(2, 2) * plaza_radius * lens.scale,
-    })
+fn walkway_labels(puzzle: Puzzle, lens: Lens, is_hunting: Bool) -> List<Patch> {
+  puzzle.open_walkways().map(id => walkway_label(puzzle, lens, id, is_hunting: is_hunting))
+}
 
-    if site.kind == :junction and not names_plazas(lens) { continue }
-    size = vec2(F32(site.name.size) * 0.7, 1.2) * font_size(lens)
-    patches.push(Patch { middle: name_position(puzzle, lens, site), size })
+fn name_size(lens: Lens, site: Site) -> Vec2 {
+  vec2(F32(site.name.size) * 0.7, 1.2) * font_size(lens)
+}
+
+fn paving(lens: Lens, site: Site, margin: F32 = 0) -> Patch {
+  Patch { middle: lens.to_window(site.at), size: vec2(2, 2) * (plaza_radius * lens.scale + margin) }
+}
+
+fn tracks(puzzle: Puzzle, lens: Lens, station: Site) -> Patch {
+  Patch {
+    middle: lens.to_window(railways.beside(station.at, puzzle.town.stadium())),
+    size: swapped_if(lens.is_tall, railways.half_cutting) * 2 * lens.scale,
+  }
+}
+
+// A phone is too cramped for the usual spots, and in a tall window a station's is on its tracks.
+fn is_cramped(lens: Lens) -> Bool { lens.is_tall or lens.scale < 4 }
+
+// Finds a patch for each name that's shown. Where it's cramped, a name keeps off the trains, the
+// other places and all that's read. A plaza goes without if it has to, but a station never does.
+pub fn name_patches(
+  puzzle: Puzzle,
+  lens: Lens,
+  tags: [Patch],
+  is_hunting: Bool = false,
+) -> Map<Size, Patch> {
+  var patches = Map<Size, Patch>()
+  var taken = walkway_labels(puzzle, lens, is_hunting) + tags
+  for place, site in puzzle.town.sites {
+    if site.kind == :stadium { continue }
+    usual = Patch { middle: name_position(puzzle, lens, site), size: name_size(lens, site) }
+    found = if is_cramped(lens) { spot_for_name(puzzle, lens, site, taken) } else { usual }
+    patch = found else continue
+    patches[place] = patch
+    taken.push(patch)
   }
 
   patches
+}
+
+fn spot_for_name(puzzle: Puzzle, lens: Lens, site: Site, taken: [Patch]) -> Patch? {
+  (paths, home) = (open_paths(puzzle), lens.to_window(site.at))
+  trains = puzzle.town.sites.filter(it => it.kind == :station).map(it => tracks(puzzle, lens, it))
+  others = puzzle.town.sites.filter(it => it.kind != :stadium and it.at != site.at)
+  avoided = taken + others.map(it => paving(lens, it, margin: widest_gap))
+  var spots = spots_around(lens, site).filter(spot => spot.is_clear_of(trains))
+  if site.kind == :station { spots.push(spot_beyond_tracks(puzzle, lens, site)) }
+  free = spots.filter(it => lens.is_between_panels(it.middle, it.size) and it.is_clear_of(avoided))
+  if free.is_empty() and site.kind == :station {
+    return spots.min_by(spot => avoided.map(it => spot.overlap(it)).sum())
+  }
+
+  // The best is far from the walkways, and close to its place.
+  free.max_by(it => room_around(paths, lens, it.middle) * lens.scale - it.distance_to(home) * 2)
+}
+
+// A name is at most this many pixels from its plaza, and farther than that from any other.
+const widest_gap = 7.0
+
+fn spots_around(lens: Lens, site: Site) -> List<Patch> {
+  size = name_size(lens, site)
+  List.filled_by(48, k => {
+    heading = direction(F32(k % 24) * tau / 24)
+    gap: F32 = if k < 24 { 2 } else { widest_gap }
+    nearest = lens.to_window(site.at) + heading * (plaza_radius * lens.scale + gap)
+    Patch { middle: nearest + (heading * 2).map(it => it.clamp(-1, 1)) * size / 2, size }
+  })
+}
+
+fn spot_beyond_tracks(puzzle: Puzzle, lens: Lens, station: Site) -> Patch {
+  (cutting, size) = (tracks(puzzle, lens, station), name_size(lens, station))
+  away = (cutting.middle - lens.to_window(station.at)).normalize_or_zero()
+  Patch { middle: cutting.middle + away * ((cutting.size + size) / 2 + 2), size }
+}
+
+// The plazas, and the names that would be shown without any tags.
+fn scenery(puzzle: Puzzle, lens: Lens, is_hunting: Bool) -> List<Patch> {
+  puzzle.town.sites.filter(site => site.kind != :stadium).map(site => paving(lens, site))
+    + name_patches(puzzle, lens, [], is_hunting: is_hunting).values()
 }
 
 // A tag's size doesn't depend on its number, so it keeps still as that changes.
@@ -80,20 +157,21 @@ pub fn tag_patches(
   places: [Size],
   is_hunting: Bool = false,
 ) -> Map<Size, Patch> {
-  var taken =
-    puzzle.open_walkways().map(id => walkway_label(puzzle, lens, id, is_hunting: is_hunting))
+  var taken = walkway_labels(puzzle, lens, is_hunting)
   taken += puzzle.town.sites.map(site => Patch {
     middle: lens.to_window(site.at),
     size: vec2(6, 6),
   })
 
   var patches = Map<Size, Patch>()
+  if places.is_empty() { return patches }
+  in_view = scenery(puzzle, lens, is_hunting)
   for place in places {
     home = lens.to_window(puzzle.town.sites[place].at)
     wanted = Patch { middle: home, size: tag_ems * font_size(lens) }
 
     // If the window has no room anywhere, the tag stays on its place, under the labels.
-    patch = free_patch(wanted, lens, taken, scenery(puzzle, lens)) else wanted
+    patch = free_patch(wanted, lens, taken, in_view) else wanted
     patches[place] = patch
     taken.push(patch)
   }

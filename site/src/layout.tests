@@ -44,3 +44,36 @@ test "a window with no room for a tag leaves it on its place" {
   lens = Lens(puzzle.town, vec2(300, 200))
   expect tag_patches(puzzle, lens, [1])[1].middle == lens.to_window(puzzle.town.sites[1].at)
 }
+
+test "on a phone, every station is named, and no name is on a train or on anything that's read" {
+  set_time_limit(2m)
+  var puzzle = Puzzle(each(Lesson.all)), rng = random.new(0)
+  (width, height) = each((390, 800), (430, 932), (360, 640), (844, 390), (932, 430), (667, 375))
+  (lens, is_hunting) = (Lens(puzzle.town, vec2(F32(width), F32(height))), each(false, true))
+  stations = puzzle.town.sites.filter(site => site.kind == :station)
+  for round in 0..6 {
+    tagged = List.filled_by(round % 3, k => Size(2 + 2 * k))
+    tags = tag_patches(puzzle, lens, tagged, is_hunting: is_hunting).values()
+    shown = name_patches(puzzle, lens, tags, is_hunting: is_hunting)
+    covered = walkway_labels(puzzle, lens, is_hunting) + tags
+    expect shown.keys().count(place => place < stations.size) == stations.size
+    for place, patch in shown {
+      expect stations.all(station => are_apart(patch, tracks(puzzle, lens, station)))
+      expect covered.all(it => are_apart(patch, it))
+      expect shown.all((other, its) => other == place or are_apart(patch, its))
+      expect place < stations.size or lens.is_between_panels(patch.middle, patch.size)
+    }
+
+    play_at_random(edit puzzle, edit rng, 40)
+  }
+}
+
+test "an upright phone names nearly every plaza, and a large screen has each name where it was" {
+  puzzle = Puzzle(each(Lesson.all))
+  places = puzzle.town.sites[..puzzle.flow.network.stadium()]
+  expect name_patches(puzzle, Lens(puzzle.town, vec2(390, 800)), []).size >= places.size - 2
+
+  lens = Lens(puzzle.town, vec2(1280, 800))
+  expect name_patches(puzzle, lens, []).values().map(patch => patch.middle)
+    == places.map(site => name_position(puzzle, lens, site))
+}

@@ -7,9 +7,10 @@ import ./lessons { Lesson }
 pub data Visit { tab: BrowserTab, lens: Lens }
 
 // A GPU that's done in software is slow, so frames are few, and only drawn when a test looks.
-pub fn visit(width: Int = 1000, height: Int = 600) -> Visit {
+pub fn visit(width: Int = 1000, height: Int = 600, by_touch: Bool = false) -> Visit {
   tab = open_blank_tab()
   tab.add_gpu()
+  if by_touch { tab.add_touch_screen() }
   tab.resize(width, height)
   tab.set_frame_rate(5)
   tab.set_gpu_drawing(false)
@@ -97,16 +98,37 @@ pub fn Visit.draw(self, from: Str, to: Str) {
 
 pub fn Visit.click_on(self, lesson: Lesson, place: Str) {
   at = position_of(lesson, place)
-  @drag(at, at)
+  @drag((at.x, at.y), (at.x, at.y))
 }
 
-pub fn position_of(lesson: Lesson, place: Str) -> (F32, F32) {
+// Puts a finger down on one place and lifts it at another, which is a tap if they're the same.
+pub fn Visit.touch(self, lesson: Lesson, from: Str, to: Str) {
+  (start, end) =
+    (@lens.to_window(position_of(lesson, from)), @lens.to_window(position_of(lesson, to)))
+  @tab.finger_down(css("canvas"), F64(start.x), F64(start.y))
+  if from != to { @tab.finger_move(css("canvas"), F64(end.x), F64(end.y)) }
+  @tab.finger_up()
+}
+
+fn position_of(lesson: Lesson, place: Str) -> Vec2 {
   site = lesson.town().sites.first_where(it => it.name == place) else panic("no such place")
-  (site.at.x, site.at.y)
+  site.at
 }
 
 pub fn Visit.tags(self) -> List<Text> { @tab.texts(css(".tag")) }
 
 pub fn Visit.tag_at(self, place: Str) -> Text? {
   @tab.texts(css(".tag[aria-label='At {place}']")).first()
+}
+
+pub fn expect_town_between_panels(tab: BrowserTab, lesson: Lesson, width: Int, height: Int) {
+  tab.resize(width, height)
+  lens = Lens(lesson.town(), vec2(F32(width), F32(height)))
+  above = tab.bounding_boxes(css("header > *"))
+  below = tab.bounding_boxes(css("footer > *"))
+  for site in lesson.town().sites {
+    y = F64(lens.to_window(site.at).y)
+    is_clear = above.all(box => box.y + box.height < y) and below.all(box => y < box.y)
+    expect (width, height, is_clear) == (width, height, true)
+  }
 }

@@ -7,14 +7,26 @@ import ./pointer
 import ./session
 
 pub view Labels() {
-  <div
-    class="labels"
-    class.tiny={not layout.names_plazas(session.framing)}
-    style.font-size="{layout.font_size(session.framing)}px"
-  >
-    <Tags/>
+  // The tags' numbers change on each beat, but things are laid out again only if their places do.
+  live tagged = clock.tags.map(tag => tag.place)
+  live tag_patches =
+    layout.tag_patches(session.current, session.framing, @tagged, is_hunting: session.is_hunting)
+  live name_patches = layout.name_patches(
+    session.current,
+    session.framing,
+    @tag_patches.values(),
+    is_hunting: session.is_hunting,
+  )
+
+  <div class="labels" style.font-size="{layout.font_size(session.framing)}px">
+    for tag in clock.tags {
+      patch = @tag_patches.get(tag.place) else continue
+      <PlaceTag tag={tag} patch={patch}/>
+    }
     for id in session.current.open_walkways() { <WalkwayLabel id={id}/> }
-    for place in 0..session.current.town.sites.size { <PlaceLabel place={place}/> }
+    for place in 0..session.current.town.sites.size {
+      <PlaceLabel place={place} patch={@name_patches.get(place)}/>
+    }
   </div>
 }
 
@@ -64,13 +76,15 @@ fn resize_by_key(id: Size, event: KeyEvent) {
   if event.key == "-" { session.move(:walkway(id), :spare) }
 }
 
-view PlaceLabel(place: Size) {
+// A name that has no patch is shown only while it has the focus.
+view PlaceLabel(place: Size, patch: Patch?) {
   site = session.current.town.sites.get(place) else return
-  at = layout.name_position(session.current, session.framing, site)
+  at = patch?.middle else layout.name_position(session.current, session.framing, site)
   is_behind = session.hunted.map(line => line.is_near.get(place) == true)
 
   <button
     class="plain place {site.kind.name}"
+    class.unnamed={patch is none}
     class.behind={is_behind == true}
     aria-description={is_behind.map(it => if it { "Behind your line" } else { "Beyond your line" })}
     on.focus={pointer.focus(:place(place), site.at)}
@@ -80,18 +94,6 @@ view PlaceLabel(place: Size) {
   >
     {site.name}
   </button>
-}
-
-// The numbers change on each beat, but the tags are laid out again only if the places do.
-view Tags() {
-  live places = clock.tags.map(tag => tag.place)
-  live patches =
-    layout.tag_patches(session.current, session.framing, @places, is_hunting: session.is_hunting)
-
-  for tag in clock.tags {
-    patch = @patches.get(tag.place) else continue
-    <PlaceTag tag={tag} patch={patch}/>
-  }
 }
 
 // A string ties it to its place, since on a phone it may be nearer to another.

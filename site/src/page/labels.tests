@@ -1,6 +1,8 @@
 import shading { vec2 }
-import test_tabs { css, wait }
+import test_tabs { BoundingBox, css, wait }
+import ../draw/railways
 import ../hand { target_at }
+import ../lessons { Lesson }
 import ../names { close }
 import ../puzzle { Puzzle }
 import ../visitor { visit }
@@ -97,4 +99,31 @@ test "a click or a drag on a tag does what it would do without it" {
   expect town.budget() == "24 spare + 103 built = 127"
   town.drag((at.x, at.y), (86, 58))
   expect town.budget() == "25 spare + 102 built = 127"
+}
+
+test "as they're really laid out on a phone, names cover no train, label, panel or other name" {
+  set_time_limit(8m)
+  first = visit(390, 800)
+  first.tab.click("Pause")
+  for lesson in Lesson.all {
+    town = first.go_to(lesson)
+    (tab, plan) = (town.tab, lesson.town())
+    trains = plan.sites.filter(site => site.kind == :station).map(site => {
+      corner = town.lens.to_window(railways.beside(site.at, plan.stadium()) - railways.half_cutting)
+      size = railways.half_cutting * 2 * town.lens.scale
+      BoundingBox { x: F64(corner.x), y: F64(corner.y), width: F64(size.y), height: F64(size.x) }
+    })
+
+    // The second time is in a hunt.
+    for _ in 0..2 {
+      wait(200ms)
+      boxes = tab.bounding_boxes(css(".place:not(.unnamed), .walkway, header > *, footer > *"))
+      for name in tab.bounding_boxes(css(".place:not(.unnamed)")) {
+        expect (boxes + trains).count(it => it.overlaps(name)) == 1
+      }
+
+      if lesson == :village { expect tab.texts(css(".unnamed")) == ["Stadium"] }
+      tab.click("Find the line")
+    }
+  }
 }
