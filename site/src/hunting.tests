@@ -251,3 +251,11 @@ test "with a long sum and a large pile, a small window still has room for every 
     expect_town_between_panels(tab, :riverside, width, height)
   }
 }
+
+test "the help explains hunts and ties, and lists the key" {
+  tab = open_tab("/")
+  tab.click("How to play")
+  for words in ["starts or ends a hunt", "5 lines tie", "Find the line, or end the hunt"] {
+    expect tab.has_text(css("dialog"), words)
+  }
+}

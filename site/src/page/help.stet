@@ -51,8 +51,12 @@ pub view Help() {
         <li><b>"Drag from one place to another"</b>" to draw a walkway, for one spare unit."</li>
       </ul>
       <Reasons/>
+      <Hunts/>
       <h3>"Keys"</h3>
-      <p>"Tab to a walkway and press + or −. To draw one, press Enter on each of its ends."</p>
+      <p>
+        "Tab to a walkway and press + or −. To draw one, press Enter on each of its ends. In a "
+        "hunt, Enter on a plaza moves it across your line instead."
+      </p>
       <shortcuts.Sheet commands={commands}/>
       <footer><button on.click={@is_open = false}>"Close"</button></footer>
     </dialog.Dialog>
@@ -84,5 +88,27 @@ view Reasons() {
     "A tag such as "<b>"852 cut off"</b>" counts fans who have no open way to the stadium. Nobody "
     "gets off a train at a station that's cut off. The match starts without those who are waiting, "
     "unless you open a way for them."
+  </p>
+}
+
+view Hunts() {
+  <h3>"Find the line yourself"</h3>
+  <p>
+    <b>"Find the line"</b>" starts or ends a hunt. The bright line is hidden, and you get a green "
+    "one with only the stations behind it. Click or tap any plaza to move it to the other side. "
+    "The places behind your line have green rings. You can still change widths, and drag to draw."
+  </p>
+  <p>
+    "Your line adds up the walkways that lead from behind it to beyond it. One that crosses it "
+    "backward counts for nothing, and says "<b>"+0"</b>". The sum is always the flow, plus the "
+    "width on your line that's unused, plus the fans who are coming back across it. Get rid of "
+    "both, and you've found a narrowest line."
+  </p>
+  <h3>"When lines tie"</h3>
+  <p>
+    <b>"5 lines tie"</b>" means that five lines are all the narrowest, and the flow won't rise "
+    "until every one of them is wider. Lines that mark the same walkways count as one. A hunt "
+    "counts those that you've found, until a width changes. In a hunt, "<b>"Show me"</b>" goes "
+    "round them all, but that doesn't count as finding them."
   </p>
 }
