@@ -70,6 +70,13 @@ pub spec fn counted_width(network: Network, is_near: [Bool], id: Int) -> Int {
   if leads_out(network, is_near, id) { network.walkways[id].width } else { 0 }
 }
 
+// A line marks the open walkways that lead out of its near side.
+pub spec fn is_marked(network: Network, is_near: [Bool], id: Int) -> Bool {
+  require is_near.size == network.places.size, 0 <= id < network.walkways.size
+
+  network.walkways[id].width > 0 and leads_out(network, is_near, id)
+}
+
 pub spec fn cut_width(network: Network, is_near: [Bool]) -> Int {
   require is_near.size == network.places.size
 
@@ -177,4 +184,61 @@ proof fn no_walkway_has_slack(network: Network, loads: [Int], is_near: [Bool], w
   }
 
   if walkways > 0 { no_walkway_has_slack(network, loads, is_near, walkways - 1) }
+}
+
+// The width that the loads leave empty on the walkways that lead out.
+pub spec fn unused_width(network: Network, loads: [Int], is_near: [Bool]) -> Int {
+  require loads.size == network.walkways.size, is_near.size == network.places.size
+
+  range_list(0, loads.size).sum(id => unused_on(network, loads, is_near, id))
+}
+
+pub spec fn unused_on(network: Network, loads: [Int], is_near: [Bool], id: Int) -> Int {
+  require loads.size == network.walkways.size, is_near.size == network.places.size
+  require 0 <= id < loads.size
+
+  if leads_out(network, is_near, id) { network.walkways[id].width - loads[id] } else { 0 }
+}
+
+// The load on the walkways that lead back.
+pub spec fn load_back(network: Network, loads: [Int], is_near: [Bool]) -> Int {
+  require loads.size == network.walkways.size, is_near.size == network.places.size
+
+  range_list(0, loads.size).sum(id => if leads_back(network, is_near, id) { loads[id] } else { 0 })
+}
+
+pub proof fn a_cut_is_the_flow_and_its_waste(network: Network, loads: [Int], is_near: [Bool]) {
+  require is_flow(network, loads), is_cut(network, is_near)
+  claim cut_width(network, is_near)
+    == delivered(network, loads)
+      + unused_width(network, loads, is_near)
+      + load_back(network, loads, is_near)
+
+  far_side_gains(network, loads, is_near, is_near.size)
+}
+
+pub spec fn mark_alike(network: Network, one: [Bool], other: [Bool]) -> Bool {
+  require one.size == network.places.size, other.size == network.places.size
+
+  every id in 0..network.walkways.size {
+    is_marked(network, one, id) == is_marked(network, other, id)
+  }
+}
+
+// If one cut marks all that another does, it's wider, or else they mark just the same walkways.
+pub proof fn more_marks_are_wider(network: Network, fewer: [Bool], more: [Bool], walkways: Int) {
+  require fewer.size == network.places.size, more.size == network.places.size
+  require 0 <= walkways <= network.walkways.size
+  require every id in 0..network.walkways.size {
+    if is_marked(network, fewer, id) { is_marked(network, more, id) }
+  }
+
+  spec narrower = range_list(0, walkways).sum(id => counted_width(network, fewer, id))
+  spec wider = range_list(0, walkways).sum(id => counted_width(network, more, id))
+  claim narrower <= wider
+  claim (narrower == wider) == every id in 0..walkways {
+    is_marked(network, fewer, id) == is_marked(network, more, id)
+  }
+
+  if walkways > 0 { more_marks_are_wider(network, fewer, more, walkways - 1) }
 }
