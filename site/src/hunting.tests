@@ -1,7 +1,10 @@
 // A hunt, as the page shows it.
+import random
 import test_tabs { css, open_tab, wait }
 import ./colors { is_line, is_students_line }
-import ./visitor { Visit, expect_town_between_panels, fans_inside, visit }
+import ./puzzle { Puzzle }
+import ./rules/network { Holder }
+import ./visitor { Visit, expect_town_between_panels, fans_inside, number_in, visit }
 
 with test_tabs
 
@@ -258,4 +261,61 @@ test "the help explains hunts and ties, and lists the key" {
   for words in ["starts or ends a hunt", "5 lines tie", "Find the line, or end the hunt"] {
     expect tab.has_text(css("dialog"), words)
   }
+}
+
+// The model has a puzzle that knows nothing of hunts, and the names of the places behind the line.
+test "through any run of hunts, sides and moves, the widths are as they'd be without the hunts" {
+  set_time_limit(8m)
+  var rng = random.new(0)
+  town = visit().pause_at(:village)
+  tab = town.tab
+  var puzzle = Puzzle(:village), past = List<Puzzle>(), behind: Set<Text>? = none
+  crowd = (fans_inside(tab), town.beats())
+  for _ in 0..80 {
+    match rng.below(8) {
+      0 => {
+        tab.press("l")
+        behind = if behind is none { Set.of(["Upper", "Lower"].map(it => Text(it))) } else { none }
+      }
+      1 => {
+        tab.press("ctrl+z")
+        if past.pop() is some(earlier) { puzzle = earlier }
+      }
+      2 | 3 => {
+        id = rng.choice(puzzle.open_walkways()) else panic("every walkway is closed")
+        (key, from, to) = if rng.chance(0.5) {
+          ("+", Holder.spare, Holder.walkway(id))
+        } else {
+          ("-", Holder.walkway(id), Holder.spare)
+        }
+
+        tab.press_in(puzzle.town.walkway_name(id), key)
+        before = copy puzzle
+        puzzle.move(from, to) catch _ { continue }
+        past.push(before)
+      }
+      else => if edit behind is some(names) {
+        name = puzzle.town.sites[2 + rng.below(4)].name
+        tab.press_in(name, "enter")
+        if names.has(name) { names.swap_remove(name) } else { names.add(name) }
+      }
+    }
+
+    network = puzzle.flow.network
+    expect town.budget() == "{network.spare} spare + {41 - network.spare} built = 41"
+    expect tab.is_enabled("Undo") == not past.is_empty()
+    names = behind else continue
+    expect tab.texts(css(".walkway"))
+      == puzzle.open_walkways().map(id => "{puzzle.flow.loads[id]}/{puzzle.width_of(id)}")
+    is_behind = puzzle.town.sites.map(site => names.has(site.name))
+    sum = network.walkways
+      .filter(it => is_behind[it.from] and not is_behind[it.to])
+      .sum(it => it.width)
+    expect number_in(tab, ".equation strong") == sum
+    expect tab.texts(css(".equation b")).sum(it => it.to_int() else panic("no width")) == sum
+    expect flow_of(town) == ["Flow {puzzle.flow.total}"]
+  }
+
+  wait(400ms)
+  expect (fans_inside(tab), town.beats()) == crowd
 }

@@ -63,6 +63,8 @@ pub fn Puzzle.marked_in_order(self) -> List<Size> {
 }
 
 pub fn Puzzle.in_order(self, ids: [Size]) -> List<Size> {
+  claim is_permutation(result, ids)
+
   ids.sorted_by(id => @town.paths[id].middle().y)
 }
 

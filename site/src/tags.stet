@@ -52,5 +52,8 @@ pub fn all_in(day: MatchDay, puzzle: Puzzle) -> List<Tag> {
 
 // A backlog is beyond the bright line, so its tag would give that away in a hunt.
 pub fn on_show(tags: [Tag], is_hunting: Bool) -> List<Tag> {
+  claim if not is_hunting { result == tags }
+  claim if is_hunting { result == tags.filter(tag => tag.reason != :backlog) }
+
   tags.filter(tag => tag.reason == :cut_off or not is_hunting)
 }

@@ -79,9 +79,9 @@ pub fn World.new(take puzzle: Puzzle) -> World {
 
 pub fn World.follow(edit self, puzzle: Puzzle, hand: Hand, hunted: Line? = none) {
   // This holds however the puzzle came about: by a move, an undo, a fresh start or another town.
-  claim @shows(puzzle)
+  claim @shows(puzzle) and @hunted == hunted
 
-  // In the same town, the evening goes on with the same fans.
+  // In the same town, the evening goes on with the same fans, whatever becomes of a hunt.
   claim if puzzle.lesson == old @puzzle.lesson {
     if old @shows(puzzle) {
       @day.crowd == old @day.crowd

@@ -17,6 +17,9 @@ var hunt: Hunt? = none
 pub live is_hunting = @hunt is not none
 pub live hunted: Line? = @hunt?.line
 
+// The student's line is always added up on the widths that are shown.
+tested claim if @hunt is some(hunt) { hunt.line.flow == @current.flow }
+
 // The sentence that's shown under the town.
 pub data Remark { text: Text, is_refusal: Bool = false }
 pub var remark = Remark { text: introduction(:riverside) }
