@@ -70,6 +70,9 @@ fn lines_between(flow: Flow, is_near: [Bool], is_far: [Bool]) -> List<List<Bool>
     }
   }
 
+  claim terminates
+  decreases is_near.count(it => not it) + is_far.count(it => not it)
+
   proof narrowest_means_tight(flow)
   if wastes_width(flow, is_near, is_far) { return [] }
   id = next_to_decide(flow, is_near, is_far) else {
