@@ -84,7 +84,7 @@ fn tracks(puzzle: Puzzle, lens: Lens, station: Site) -> Patch {
 fn is_cramped(lens: Lens) -> Bool { lens.is_tall or lens.scale < 4 }
 
 // Finds a patch for each name that's shown. Where it's cramped, a name keeps off the trains, the
-// other places and all that's read. A plaza goes without if it has to, but a station never does.
+// other places and all that's read. If there's no room for it, it isn't shown.
 pub fn name_patches(
   puzzle: Puzzle,
   lens: Lens,
@@ -107,21 +107,26 @@ pub fn name_patches(
 
 fn spot_for_name(puzzle: Puzzle, lens: Lens, site: Site, taken: [Patch]) -> Patch? {
   (paths, home) = (open_paths(puzzle), lens.to_window(site.at))
-  trains = puzzle.town.sites.filter(it => it.kind == :station).map(it => tracks(puzzle, lens, it))
+  stations = puzzle.town.sites.filter(it => it.kind == :station)
+  trains = stations.map(it => tracks(puzzle, lens, it))
   others = puzzle.town.sites.filter(it => it.kind != :stadium and it.at != site.at)
-  avoided = taken + others.map(it => paving(lens, it, margin: widest_gap))
-  var spots = spots_around(lens, site).filter(spot => spot.is_clear_of(trains))
-  if site.kind == :station { spots.push(spot_beyond_tracks(puzzle, lens, site)) }
-  free = spots.filter(it => lens.is_between_panels(it.middle, it.size) and it.is_clear_of(avoided))
+  avoided = taken + trains + others.map(it => paving(lens, it, margin: widest_gap))
+  free = spots_around(lens, site)
+    .filter(it => lens.is_between_panels(it.middle, it.size) and it.is_clear_of(avoided))
+
+  // A station's name goes farther afield, as a tag does, but not so far as to seem another's.
   if free.is_empty() and site.kind == :station {
-    return spots.min_by(spot => avoided.map(it => spot.overlap(it)).sum())
+    wanted = Patch { middle: home, size: name_size(lens, site) }
+    patch = try free_patch(wanted, lens, avoided + [paving(lens, site)], [])
+    nearest = stations.min_by(it => patch.distance_to(lens.to_window(it.at)))
+    return if nearest == site { patch } else { none }
   }
 
   // The best is far from the walkways, and close to its place.
   free.max_by(it => room_around(paths, lens, it.middle) * lens.scale - it.distance_to(home) * 2)
 }
 
-// A name is at most this many pixels from its plaza, and farther than that from any other.
+// A plaza's name is at most this many pixels from it, and farther than that from any other.
 const widest_gap = 7.0
 
 fn spots_around(lens: Lens, site: Site) -> List<Patch> {
@@ -132,12 +137,6 @@ fn spots_around(lens: Lens, site: Site) -> List<Patch> {
     nearest = lens.to_window(site.at) + heading * (plaza_radius * lens.scale + gap)
     Patch { middle: nearest + (heading * 2).map(it => it.clamp(-1, 1)) * size / 2, size }
   })
-}
-
-fn spot_beyond_tracks(puzzle: Puzzle, lens: Lens, station: Site) -> Patch {
-  (cutting, size) = (tracks(puzzle, lens, station), name_size(lens, station))
-  away = (cutting.middle - lens.to_window(station.at)).normalize_or_zero()
-  Patch { middle: cutting.middle + away * ((cutting.size + size) / 2 + 2), size }
 }
 
 // The plazas, and the names that would be shown without any tags.

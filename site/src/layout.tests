@@ -45,10 +45,20 @@ test "a window with no room for a tag leaves it on its place" {
   expect tag_patches(puzzle, lens, [1])[1].middle == lens.to_window(puzzle.town.sites[1].at)
 }
 
-test "on a phone, every station is named, and no name is on a train or on anything that's read" {
+test "on a phone, no name is on a train, on anything that's read, or by the wrong station" {
   set_time_limit(2m)
   var puzzle = Puzzle(each(Lesson.all)), rng = random.new(0)
-  (width, height) = each((390, 800), (430, 932), (360, 640), (844, 390), (932, 430), (667, 375))
+  (width, height) = each(
+    (390, 800),
+    (430, 932),
+    (375, 667),
+    (360, 640),
+    (320, 568),
+    (844, 390),
+    (932, 430),
+    (667, 375),
+    (568, 320),
+  )
   (lens, is_hunting) = (Lens(puzzle.town, vec2(F32(width), F32(height))), each(false, true))
   stations = puzzle.town.sites.filter(site => site.kind == :station)
   for round in 0..6 {
@@ -56,14 +66,27 @@ test "on a phone, every station is named, and no name is on a train or on anythi
     tags = tag_patches(puzzle, lens, tagged, is_hunting: is_hunting).values()
     shown = name_patches(puzzle, lens, tags, is_hunting: is_hunting)
     covered = walkway_labels(puzzle, lens, is_hunting) + tags
-    expect shown.keys().count(place => place < stations.size) == stations.size
     for place, patch in shown {
       expect stations.all(station => are_apart(patch, tracks(puzzle, lens, station)))
       expect covered.all(it => are_apart(patch, it))
       expect shown.all((other, its) => other == place or are_apart(patch, its))
-      expect place < stations.size or lens.is_between_panels(patch.middle, patch.size)
+      expect lens.is_between_panels(patch.middle, patch.size)
+      if place < stations.size {
+        expect stations.min_by(it => patch.distance_to(lens.to_window(it.at))) == stations[place]
+      }
     }
 
+    play_at_random(edit puzzle, edit rng, 40)
+  }
+}
+
+test "a phone of 390 by 800 or more names every station, whichever way it's held" {
+  var puzzle = Puzzle(each(Lesson.all)), rng = random.new(0)
+  (width, height) = each((390, 800), (430, 932), (800, 390), (932, 430))
+  (lens, is_hunting) = (Lens(puzzle.town, vec2(F32(width), F32(height))), each(false, true))
+  for _ in 0..6 {
+    shown = name_patches(puzzle, lens, [], is_hunting: is_hunting)
+    for place, site in puzzle.town.sites { expect site.kind != :station or shown.has(place) }
     play_at_random(edit puzzle, edit rng, 40)
   }
 }

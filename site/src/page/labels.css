@@ -16,7 +16,7 @@
 .place.station { color: #fff; font-weight: 650; }
 .place.behind { color: var(--hunt); font-weight: 650; }
 
-/* The stadium speaks for itself, and a phone may have no room to name a plaza. */
+/* The stadium speaks for itself, and a phone may have no room for a name. */
 .place.unnamed:not(:focus-visible) { opacity: 0; }
 
 /* A tag is opaque, so that it can be read over a jam. It lies over the strings and the names, and under the walkways' labels. */
