@@ -2,13 +2,13 @@
 import shading { vec2 }
 import ./town { Link, Site, Town }
 
-// `goal` is a flow to aim for, which the budget is enough to reach.
-pub table Lesson | title: Str   | goal: Int {
-  riverside      | "Riverside"  | 23
-  village        | "Village"    | 13
-  wrong_way      | "Wrong Way"  | 22
-  one_bridge     | "One Bridge" | 18
-  ring           | "The Ring"   | 27
+// `slug` names the town in a link. `goal` is a flow to aim for, which the budget is enough to reach.
+pub table Lesson | title: Str   | slug: Str    | goal: Int {
+  riverside      | "Riverside"  | "riverside"  | 23
+  village        | "Village"    | "village"    | 13
+  wrong_way      | "Wrong Way"  | "wrong-way"  | 22
+  one_bridge     | "One Bridge" | "one-bridge" | 18
+  ring           | "The Ring"   | "ring"       | 27
 }
 
 pub table introduction(lesson: Lesson) -> Str {

@@ -3,7 +3,7 @@ import shading { Vec2 }
 import ./geometry { Segment }
 import ./lessons { Lesson }
 import ./rules/flow { Flow }
-import ./rules/network { Holder, Network, Walkway, is_one_move }
+import ./rules/network { Holder, Network, Walkway, Width, is_one_move }
 import ./town { Town, lane_width, reach }
 
 pub table Refusal | reason: Str {
@@ -44,6 +44,15 @@ pub fn Puzzle.new(lesson: Lesson) -> Puzzle {
   town = lesson.town()
   if not is_untangled(town.paths, town.network.walkways) { panic("this town's walkways clash") }
   Puzzle { lesson, flow: Flow(town.network), town }
+}
+
+// Sets all of the widths at once, unless they're over the budget or two open walkways would clash.
+pub fn Puzzle.with_widths(self, widths: [Width]) -> Puzzle? {
+  require widths.size == @town.network.walkways.size
+
+  network = try @town.network.with_widths(widths)
+  if not is_untangled(@town.paths, network.walkways) { return none }
+  Puzzle { lesson: @lesson, town: @town, flow: Flow(network) }
 }
 
 pub fn Puzzle.width_of(self, id: Size) -> Int { @flow.network.walkways[id].width }

@@ -34,6 +34,8 @@ pub fn Network.new(take places: List<Kind>, take walkways: List<Walkway>, spare:
 
 pub fn Network.stadium(self) -> Size { @places.find(:stadium) else panic("there's no stadium") }
 
+pub fn Network.widths(self) -> List<Width> { @walkways.map(walkway => walkway.width) }
+
 pub fn Network.held_by(self, holder: Holder) -> Int {
   match holder {
     :spare => @spare
@@ -82,4 +84,13 @@ pub fn Network.move_width(edit self, from: Holder, to: Holder) -> Bool {
   }
 
   true
+}
+
+// The same walkways with other widths, unless they'd take more than the budget.
+pub fn Network.with_widths(self, widths: [Width]) -> Network? {
+  require widths.size == @walkways.size
+
+  walkways = List.filled_by(widths.size, id => Walkway { ..@walkways[id], width: widths[id] })
+  spare = try Size.of(@budget - walkways.sum(walkway => walkway.width))
+  Network { places: @places, walkways, spare, budget: @budget }
 }
