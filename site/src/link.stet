@@ -7,6 +7,17 @@ import ./town { Town }
 
 data Entry { id: Size, width: Width }
 
+// It names just the walkways that differ from how the town begins.
+pub fn ending_for(puzzle: Puzzle) -> Text {
+  var ending = Text(puzzle.lesson.slug)
+  for id, name in names_in(puzzle.town) {
+    width = puzzle.width_of(id)
+    if width != puzzle.town.network.walkways[id].width { ending.add("/{name}={width}") }
+  }
+
+  ending
+}
+
 // The town that a link opens, unless it can't be used. Its widths are only judged all together, so
 // a walkway may be named before the one that pays for it, or that makes way for it.
 pub fn open(ending: Str) -> Puzzle? {

@@ -1,5 +1,6 @@
 import random
-import ./names { walkway }
+import ./names { close, walkway }
+import ./student { play_at_random }
 
 // The flow and the spare width.
 fn figures(ending: Str) -> (Int, Int)? {
@@ -101,4 +102,30 @@ test "shuffling a link's walkways never changes what it opens, or whether it doe
   }
 
   expect outcomes.size == 2
+}
+
+test "a copied link names just the walkways that differ from how the town begins" {
+  expect ending_for(Puzzle(:wrong_way)) == "wrong-way"
+  var puzzle = Puzzle(:one_bridge)
+  close(edit puzzle, "Wharf", "Quay")
+  puzzle.move(:spare, :walkway(walkway(puzzle, "Mill", "Chapel")))
+  there_and_back = walkway(puzzle, "North", "Market")
+  puzzle.move(:spare, :walkway(there_and_back))
+  puzzle.move(:walkway(there_and_back), :spare)
+  expect ending_for(puzzle) == "one-bridge/Mill-Chapel=1/Wharf-Quay=0"
+}
+
+test "after any run of moves, a copied link opens the same town" (seed: u16) {
+  var rng = random.new(seed), puzzle = Puzzle(each(Lesson.all))
+  for _ in 0..4 {
+    play_at_random(edit puzzle, edit rng, 60)
+    expect open(ending_for(puzzle)) == puzzle
+  }
+}
+
+// A browser would escape some other characters, and the link itself uses "/", "-" and "=".
+test "every place has a name of its own, in plain letters" {
+  names = each(Lesson.all).town().sites.map(site => site.name.lower_ascii())
+  expect Set.of(names).size == names.size
+  expect names.all(name => name.bytes.all(letter => letter is 'a'..='z'))
 }
