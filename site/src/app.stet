@@ -8,6 +8,7 @@ import widgets/tooltips
 import ./page/clock
 import ./page/help { Help }
 import ./page/labels { Labels }
+import ./page/linking
 import ./page/pointer
 import ./page/scoreboard { Scoreboard }
 import ./page/session
@@ -33,8 +34,11 @@ task find_gpu {
   }
 }
 
+task open_links { await linking.follow_address() }
+
 task play {
   run while @has_gpu == true and @screen is some(canvas)
+  restart on session.links_opened
 
   var world = World(session.current)
   var last_frame = await Window.next_frame()

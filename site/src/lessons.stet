@@ -2,7 +2,8 @@
 import shading { vec2 }
 import ./town { Link, Site, Town }
 
-// `slug` names the town in a link. `goal` is a flow to aim for, which the budget is enough to reach.
+// `slug` names the town in a link. `goal` is a flow to aim for, which the budget is enough to
+// reach.
 pub table Lesson | title: Str   | slug: Str    | goal: Int {
   riverside      | "Riverside"  | "riverside"  | 23
   village        | "Village"    | "village"    | 13

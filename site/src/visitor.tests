@@ -7,14 +7,14 @@ import ./lessons { Lesson }
 pub data Visit { tab: BrowserTab, lens: Lens }
 
 // A GPU that's done in software is slow, so frames are few, and only drawn when a test looks.
-pub fn visit(width: Int = 1000, height: Int = 600, by_touch: Bool = false) -> Visit {
+pub fn visit(width: Int = 1000, height: Int = 600, by_touch: Bool = false, address: Str = "/") -> Visit {
   tab = open_blank_tab()
   tab.add_gpu()
   if by_touch { tab.add_touch_screen() }
   tab.resize(width, height)
   tab.set_frame_rate(5)
   tab.set_gpu_drawing(false)
-  tab.visit("/")
+  tab.visit(address)
   wait(600ms)
   Visit { tab, lens: Lens(Lesson.riverside.town(), vec2(F32(width), F32(height))) }
 }
@@ -23,6 +23,9 @@ pub fn Visit.go_to(self, lesson: Lesson) -> Visit {
   @tab.click(lesson.title)
   Visit { tab: @tab, lens: Lens(lesson.town(), @lens.window) }
 }
+
+// An address that differs only in its ending doesn't load the page again.
+pub fn Visit.paste(self, ending: Str) { @tab.visit("/#{ending}") }
 
 pub fn Visit.look(self) {
   @tab.set_gpu_drawing(true)

@@ -18,11 +18,13 @@ pub var pace = Pace.steady
 var pace_to_resume = Pace.steady
 pub var tally = Tally {}
 
-// The tags come with each frame, so a town that has just been opened mustn't show the last one's.
-var tagged_town: Lesson? = none
+// The tags come with each frame, so a town that has just been opened mustn't show the last one's,
+// nor those that it had before a link was opened.
+live opening = (session.current.lesson, session.links_opened)
+var tagged_opening: (Lesson, Int)? = none
 var latest_tags = List<Tag>()
 
-pub live tags: List<Tag> = if @tagged_town == session.current.lesson {
+pub live tags: List<Tag> = if @tagged_opening == @opening {
   on_show(@latest_tags, session.is_hunting)
 } else {
   []
@@ -43,7 +45,7 @@ pub fn toggle_pause() {
 pub fn report(day: MatchDay) {
   if day.is_over() and @last_beat != day.beats { session.tell(commentary.describe_ending(day)) }
   @last_beat = if day.is_over() { day.beats } else { none }
-  (@tagged_town, @latest_tags) = (session.current.lesson, all_in(day, session.current))
+  (@tagged_opening, @latest_tags) = (@opening, all_in(day, session.current))
 
   @tally = Tally {
     inside: day.inside(),

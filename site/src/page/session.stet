@@ -27,6 +27,9 @@ pub var remark = Remark { text: introduction(:riverside) }
 // The towns that have been left, as they were then, and with what Undo can bring back.
 var set_aside = Map<Lesson, (Puzzle, undo.History<Puzzle>)>()
 
+// Each link starts an evening afresh, even in the town that's already open.
+pub var links_opened = 0
+
 var window_size = vec2(1280, 800)
 pub live framing = Lens(@current.town, @window_size)
 
@@ -43,9 +46,21 @@ pub fn open(lesson: Lesson) {
   tell("This town is as you left it, at {@current.flow.total} a beat.")
 }
 
+// It takes the place of that town as it was left, and of all that Undo could bring back there.
+pub fn open_linked(puzzle: Puzzle) {
+  @set_aside[@current.lesson] = (@current, @history)
+  @set_aside.swap_remove(puzzle.lesson)
+  (@current, @history) = (puzzle, undo.History<Puzzle>.new())
+  @links_opened += 1
+  if @is_hunting { return start_hunt() }
+  tell("Opened from a link, at {puzzle.flow.total} a beat.")
+}
+
 pub fn tell(text: Str) { @remark = Remark { text } }
 
-pub fn refuse(refusal: Refusal) { @remark = Remark { text: refusal.reason, is_refusal: true } }
+pub fn complain(text: Str) { @remark = Remark { text, is_refusal: true } }
+
+pub fn refuse(refusal: Refusal) { complain(refusal.reason) }
 
 pub fn move(from: Holder, to: Holder) {
   if from == to { return }
@@ -87,10 +102,7 @@ pub fn end_hunt() {
 pub fn change_side(place: Size) {
   if edit @hunt is some(hunt) {
     if hunt.change_side(place) { return tell(commentary.describe_hunt(hunt)) }
-    @remark = Remark {
-      text: "The stations stay behind your line, and the stadium beyond it.",
-      is_refusal: true,
-    }
+    complain("The stations stay behind your line, and the stadium beyond it.")
   }
 }
 
