@@ -47,6 +47,11 @@ progress { width: 190px; height: 4px; --primary: var(--gold); }
   .goal, .ties, .flow-rate { margin-left: 4px; padding-inline: 5px; }
 }
 
+@media (max-width: 359px) {
+  .towns :global([role="tablist"]) { gap: 0 7px; }
+  .towns :global([role="tab"]) { font-size: 12px; }
+}
+
 /* A phone that's held sideways has no room for the title, or for the panel to stack. */
 @media (min-width: 560px) and (max-width: 720px) and (orientation: landscape) {
   header { grid-template-columns: max-content minmax(0, 1fr); gap: 0 12px; padding-top: 4px; }

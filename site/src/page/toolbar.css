@@ -11,7 +11,13 @@ p { margin: 0; }
 .remark { color: #f1f3ff; font-size: 15px; }
 .remark.refusal { color: #ff9ca7; }
 .buttons { display: flex; gap: 6px; align-items: center; justify-content: center; pointer-events: auto; }
-.show-me { min-width: 6.2em; }
+.show-me { flex: none; min-width: 6.2em; }
+
+/* Where the row is short of room, the icons' buttons all get narrower alike, and keep their height. */
+.buttons, .segmented { min-width: 0; }
+.buttons .icon { flex: 0 1 auto; min-width: 0; padding-inline: 0; }
+.segmented { flex: 0 1 auto; flex-wrap: nowrap; }
+
 .find { border: 1px solid var(--hunt); background: #0b0d1c; color: var(--hunt); white-space: nowrap; pointer-events: auto; }
 .find[aria-pressed="true"] { background: var(--hunt); color: #03141d; }
 
@@ -29,7 +35,7 @@ p { margin: 0; }
 
 /* The buttons leave no room for the remark beside them, so it goes above. */
 @media (max-width: 900px) {
-  footer { grid-template-columns: minmax(0, 1fr) auto auto; row-gap: 0; padding-bottom: 8px; }
+  footer { grid-template-columns: minmax(180px, 1fr) auto auto; row-gap: 0; padding-bottom: 8px; }
   .words { grid-column: 1 / -1; order: -1; margin: 0; }
 }
 
@@ -42,8 +48,12 @@ p { margin: 0; }
   .buttons { grid-column: 1 / -1; }
 }
 
+@media (max-width: 480px) {
+  .show-me { min-width: 5.4em; padding-inline: 4px; font-size: 13px; }
+}
+
 @media (min-width: 560px) and (max-width: 720px) and (orientation: landscape) {
-  footer { grid-template-columns: minmax(0, 1fr) auto auto; gap: 0 4px; padding-bottom: 4px; }
+  footer { grid-template-columns: minmax(145px, 1fr) auto auto; gap: 0 4px; padding-bottom: 4px; }
   .budget { display: block; min-width: 0; font-size: 12px; }
   .find { height: 32px; }
   .show-me { min-width: 5.4em; padding-inline: 8px; font-size: 13px; }
