@@ -8,12 +8,14 @@ import widgets/tooltips
 import ./page/clock
 import ./page/help { Help }
 import ./page/labels { Labels }
-import ./page/linking
+import ./page/linking { BrowserCopier, Copier, UncopiedLink }
 import ./page/pointer
 import ./page/scoreboard { Scoreboard }
 import ./page/session
 import ./page/toolbar { Toolbar }
 import ./world { World }
+
+with Copier = BrowserCopier {}
 
 // A hidden tab gets no frames, so the gap between two is limited.
 const longest_frame_ms = 250.0
@@ -61,6 +63,7 @@ view Page() {
     <tabs.Panel id="towns"><Stage/></tabs.Panel>
     <Toolbar/>
     <Help/>
+    <UncopiedLink/>
     <tooltips.Tooltips/>
   </main>
 }

@@ -1,4 +1,4 @@
-import test_tabs { css, open_tab, wait }
+import test_tabs { BrowserTab, css, open_tab, wait }
 import ../lessons { introduction }
 import ../visitor { Visit, fans_inside, number_in, visit }
 
@@ -163,4 +163,59 @@ test "pasting the link that's already in the address opens it again" {
 
   // A reload would have changed the pace.
   expect tab.attribute("Fast", "aria-pressed") == "true"
+}
+
+// The link that was copied, from its path on.
+fn copied_address(tab: BrowserTab) -> Text {
+  whole = tab.copied() else panic("nothing was copied")
+  (scheme, some(rest)) = whole.cut_text("://") else panic("the link has no scheme")
+  (host, some(path)) = rest.cut('/') else panic("the link has no path")
+  expect scheme is "http" | "https" and not host.is_empty()
+  "/{path}"
+}
+
+test "Copy link copies the whole link, leaves the address alone, and opens in another tab" {
+  set_time_limit(8m)
+  town = visit().pause_at(:village)
+  town.tab.press_in("Market to Church", "+")
+  town.draw("Church", "Orchard")
+  for key in ["+", "-"] { town.tab.press_in("Pond to Orchard", key) }
+  town.tab.click("Copy link")
+  expect town.remark() == "Link copied." and town.tab.address() == "/"
+  address = copied_address(town.tab)
+  expect address == "/#village/Market-Church=4/Church-Orchard=1"
+  expect town.tab.count(css("dialog")) == 0
+
+  town.tab.click("Wrong Way")
+  town.tab.click("Copy link")
+  expect copied_address(town.tab) == "/#wrong-way"
+  expect open_tab(address).texts(css(".budget b, .remark"))
+    == ["1 spare", "Opened from a link, at 10 a beat."]
+}
+
+test "a copied link keeps the address's query, and nothing of its old ending or of a hunt" {
+  tab = open_tab("/?class=7b#RING/Statue-Stadium=5")
+  for button in ["One Bridge", "Find the line", "Copy link"] { tab.click(button) }
+  expect copied_address(tab) == "/?class=7b#one-bridge"
+  expect tab.attribute("Find the line", "aria-pressed") == "true"
+}
+
+data RefusingCopier {}
+
+RefusingCopier is Copier {
+  fn write(self, _text: Str) -> Copier.write { :refused }
+}
+
+test "a link that the browser won't copy is shown" with Copier = RefusingCopier {} {
+  tab = open_tab("/#village")
+  for button in ["Show me", "Copy link"] { tab.click(button) }
+  expect tab.texts(css(".remark")) == ["This browser wouldn't copy the link."]
+
+  // Show me goes on, with remarks of its own.
+  wait(1m)
+  shown = tab.value("Link")
+  expect shown.starts_with("http") and shown.ends_with("/#village/Market-Church=4")
+  expect tab.is_focused("Link")
+  tab.click("Close")
+  expect tab.count(css("dialog")) == 0 and tab.texts(css(".equation strong")) == ["13"]
 }

@@ -33,8 +33,8 @@ p { margin: 0; }
   .hint { display: none; }
 }
 
-/* The buttons leave no room for the remark beside them, so it goes above. */
-@media (max-width: 900px) {
+/* The buttons leave no room for the remark beside them, so it goes above. They're wider on a touch screen. */
+@media (max-width: 1000px), (pointer: coarse) and (max-width: 1200px) {
   footer { grid-template-columns: minmax(180px, 1fr) auto auto; row-gap: 0; padding-bottom: 8px; }
   .words { grid-column: 1 / -1; order: -1; margin: 0; }
 }
@@ -53,7 +53,7 @@ p { margin: 0; }
 }
 
 @media (min-width: 560px) and (max-width: 720px) and (orientation: landscape) {
-  footer { grid-template-columns: minmax(145px, 1fr) auto auto; gap: 0 4px; padding-bottom: 4px; }
+  footer { grid-template-columns: minmax(150px, 1fr) auto auto; gap: 0 4px; padding-bottom: 4px; }
   .budget { display: block; min-width: 0; font-size: 12px; }
   .find { height: 32px; }
   .show-me { min-width: 5.4em; padding-inline: 8px; font-size: 13px; }

@@ -4,6 +4,7 @@ import ./clock { Pace }
 import ./demonstration
 import ./help
 import ./hunting
+import ./linking
 import ./session
 
 pub view Toolbar() {
@@ -39,6 +40,9 @@ pub view Toolbar() {
         <Icon name={icons.refresh_ccw}/>
       </IconButton>
       <PaceButtons/>
+      <IconButton label="Copy link" on.click={linking.copy_link()}>
+        <Icon name={icons.link}/>
+      </IconButton>
       <IconButton label="How to play" on.click={help.open()}>
         <Icon name={icons.circle_question_mark}/>
       </IconButton>

@@ -15,7 +15,7 @@ fn expect_buttons_to_fit(tab: BrowserTab, width: Int, height: Int) {
   tab.resize(width, height)
   buttons = tab.bounding_boxes(css("[role=tab], footer button"))
   boxes = buttons + tab.bounding_boxes(css(".remark, .budget p, .planks"))
-  expect buttons.size == 14
+  expect buttons.size == 15
   for box in boxes {
     is_on_screen =
       0.0 <= box.x <= F64(width) - box.width and 0.0 <= box.y <= F64(height) - box.height
@@ -23,7 +23,9 @@ fn expect_buttons_to_fit(tab: BrowserTab, width: Int, height: Int) {
   }
 
   expect (width, buttons.all(it => it.width >= 24.0 and it.height >= 24.0)) == (width, true)
-  for target in [css("[role=tablist]"), css(".show-me"), css(".find"), css(".planks")] {
+  for target in [
+    css("[role=tablist]"), css(".show-me"), css(".find"), css(".planks"), css(".budget"),
+  ] {
     expect (width, tab.overflows_horizontally(target)) == (width, false)
   }
 }
@@ -44,7 +46,9 @@ test "on a phone, every button and tab is on the screen and clear of the rest, a
 test "so they are on each wider touch screen, on both sides of each change of layout" {
   set_time_limit(4m)
   tab = open_by_touch(each("/", "/#riverside/Quay-Statue=0/Mill-Chapel=0"))
-  for width in [359, 480, 481, 559, 560, 568, 667, 720, 721, 844, 900, 901, 1024, 1100, 1101] {
+  for width in [
+    359, 480, 481, 559, 560, 568, 667, 720, 721, 844, 900, 901, 1100, 1101, 1200, 1201,
+  ] {
     for height in [375, 900] {
       expect_buttons_to_fit(tab, width, height)
       if width >= 560 or height > 600 { expect_town_between_panels(tab, :riverside, width, height) }
