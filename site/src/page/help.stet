@@ -52,6 +52,7 @@ pub view Help() {
       </ul>
       <Reasons/>
       <Hunts/>
+      <Links/>
       <h3>"Keys"</h3>
       <p>
         "Tab to a walkway and press + or −. To draw one, press Enter on each of its ends. In a "
@@ -110,5 +111,23 @@ view Hunts() {
     "until every one of them is wider. Lines that mark the same walkways count as one. A hunt "
     "counts those that you've found, until a width changes. In a hunt, "<b>"Show me"</b>" goes "
     "round them all, but that doesn't count as finding them."
+  </p>
+}
+
+view Links() {
+  <h3>"Send a town as a link"</h3>
+  <p>
+    <b>"Copy link"</b>", the button with the chain, copies a link to this town with its widths as "
+    "they stand. Load a link, or paste it into this page's address, to open it. That replaces what "
+    "you'd done in that town, and can't be undone. "<b>"Start over"</b>" brings back the town's own "
+    "widths."
+  </p>
+  <p>
+    "To type a link, end the page's address with something like "
+    <code>"#village/Market-Church=5/Market-Pond=3"</code>". Name riverside, village, wrong-way, "
+    "one-bridge or ring, and then any walkways, from start to end, with their widths. Capitals and "
+    "the walkways' order don't matter. A width of 0 closes a walkway, and one that the town lacks "
+    "is drawn. The spare pile gives or takes the difference, so a link can only hold what you could "
+    "build by hand."
   </p>
 }

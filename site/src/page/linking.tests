@@ -219,3 +219,11 @@ test "a link that the browser won't copy is shown" with Copier = RefusingCopier 
   tab.click("Close")
   expect tab.count(css("dialog")) == 0 and tab.texts(css(".equation strong")) == ["13"]
 }
+
+test "the help explains links, with one that opens" {
+  tab = open_tab("/")
+  tab.click("How to play")
+  expect tab.has_text(css("dialog"), "Copy link")
+  expect open_tab("/{tab.texts(css("dialog code"))[0]}").texts(css(".remark"))
+    == ["Opened from a link, at 12 a beat."]
+}
