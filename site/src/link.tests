@@ -129,3 +129,6 @@ test "every place has a name of its own, in plain letters" {
   expect Set.of(names).size == names.size
   expect names.all(name => name.bytes.all(letter => letter is 'a'..='z'))
 }
+
+// The proof that a copied link opens the same town rests on this.
+expect Lesson.all.all(lesson => are_clear(names_in(lesson.town())))

@@ -3,7 +3,7 @@ import shading { Vec2 }
 import ./geometry { Segment }
 import ./lessons { Lesson }
 import ./rules/flow { Flow }
-import ./rules/network { Holder, Network, Walkway, Width, is_one_move }
+import ./rules/network { Holder, Network, Walkway, Width, differ_only_in_widths, is_one_move }
 import ./town { Town, lane_width, reach }
 
 pub table Refusal | reason: Str {
@@ -20,7 +20,9 @@ pub table Refusal | reason: Str {
 
 // The town keeps the widths that it began with, and the flow's network has them as they are now.
 pub type Puzzle { pub readonly lesson: Lesson, pub readonly town: Town, pub readonly flow: Flow }
+  claim identical(@town, @lesson.town())
   claim @flow.network.budget == @town.network.budget
+  claim differ_only_in_widths(@town.network, @flow.network)
   claim is_untangled(@town.paths, @flow.network.walkways)
 
 // No two open walkways cross, or run against each other.
@@ -49,6 +51,16 @@ pub fn Puzzle.new(lesson: Lesson) -> Puzzle {
 // Sets all of the widths at once, unless they're over the budget or two open walkways would clash.
 pub fn Puzzle.with_widths(self, widths: [Width]) -> Puzzle? {
   require widths.size == @town.network.walkways.size
+  claim if result is some(after) {
+    after.lesson == @lesson and after.flow.network.widths() == widths
+  }
+
+  // No widths are refused that this town could have.
+  claim every other: Puzzle {
+    if other.lesson == @lesson and other.flow.network.widths() == widths {
+      result is some(after) and after.flow.network == other.flow.network
+    }
+  }
 
   network = try @town.network.with_widths(widths)
   if not is_untangled(@town.paths, network.walkways) { return none }

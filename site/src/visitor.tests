@@ -7,7 +7,12 @@ import ./lessons { Lesson }
 pub data Visit { tab: BrowserTab, lens: Lens }
 
 // A GPU that's done in software is slow, so frames are few, and only drawn when a test looks.
-pub fn visit(width: Int = 1000, height: Int = 600, by_touch: Bool = false, address: Str = "/") -> Visit {
+pub fn visit(
+  width: Int = 1000,
+  height: Int = 600,
+  by_touch: Bool = false,
+  address: Str = "/",
+) -> Visit {
   tab = open_blank_tab()
   tab.add_gpu()
   if by_touch { tab.add_touch_screen() }

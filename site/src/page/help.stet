@@ -119,7 +119,9 @@ view Links() {
   <p>
     <b>"Copy link"</b>", the button with the chain, copies a link to this town with its widths as "
     "they stand. Load a link, or paste it into this page's address, to open it. That replaces what "
-    "you'd done in that town, and can't be undone. "<b>"Start over"</b>" brings back the town's own "
+    "you'd done in that town, and can't be undone. "
+    <b>"Start over"</b>
+    " brings back the town's own "
     "widths."
   </p>
   <p>

@@ -86,9 +86,27 @@ pub fn Network.move_width(edit self, from: Holder, to: Holder) -> Bool {
   true
 }
 
+// They differ at most in how the budget is shared out.
+pub spec fn differ_only_in_widths(one: Network, other: Network) -> Bool {
+  other.places == one.places
+    and other.budget == one.budget
+    and other.walkways.size == one.walkways.size
+    and every id, walkway in one.walkways {
+      other.walkways[id].from == walkway.from and other.walkways[id].to == walkway.to
+    }
+}
+
 // The same walkways with other widths, unless they'd take more than the budget.
 pub fn Network.with_widths(self, widths: [Width]) -> Network? {
   require widths.size == @walkways.size
+  claim if result is some(after) {
+    after.widths() == widths and differ_only_in_widths(self, after)
+  }
+
+  // If there's a network with those widths, it's the result.
+  claim every after: Network {
+    if after.widths() == widths and differ_only_in_widths(self, after) { result == after }
+  }
 
   walkways = List.filled_by(widths.size, id => Walkway { ..@walkways[id], width: widths[id] })
   spare = try Size.of(@budget - walkways.sum(walkway => walkway.width))
