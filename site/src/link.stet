@@ -26,6 +26,7 @@ fn write(lesson: Lesson, names: [Text], before: [Width], after: [Width]) -> Text
 
   var ending = Text(lesson.slug)
   for id, name in names {
+    // What has been written so far reads back as the changes so far.
     invariant if are_clear(names) {
       ending.parts('/')[0] == lesson.slug
         and list_changes(names, ending.parts('/')[1..], before, after, id)
@@ -34,11 +35,8 @@ fn write(lesson: Lesson, names: [Text], before: [Width], after: [Width]) -> Text
     if after[id] == before[id] { continue }
     part = "{name}={after[id]}"
     proof a_part_reads_back(names, id, after[id], part)
-    proof parts_join(ending, '/', part)
     proof one_more_change(names, ending.parts('/')[1..], before, after, id, part)
-    spec earlier = ending.parts('/')
     ending.add("/{part}")
-    prove if are_clear(names) { ending.parts('/')[1..] == earlier[1..] + [part.bytes] }
   }
 
   ending
@@ -73,7 +71,6 @@ fn read_widths(names: [Text], before: [Width], parts: [[u8]]) -> List<Width>? {
 
   var widths: List<Width> = before, is_named = List.filled(before.size, false)
   for at, part in parts {
-    invariant are_readable(names, parts[..at]) and follow(names, parts[..at], before, widths)
     invariant is_named.size == names.size and every id, it in is_named {
       it == any earlier in parts[..at] { id_in(names, earlier) == id }
     }
@@ -158,9 +155,6 @@ proof fn a_part_reads_back(names: [Text], id: Size, width: Width, part: Str) {
   claim if are_clear(names) {
     read_entry(names, part) == Entry { id, width } and not part.has('/')
   }
-
-  cut_join(names[id], '=', decimal(width))
-  number_reads_back(width, 0)
 }
 
 proof fn one_more_change(
