@@ -38,6 +38,7 @@ fn open(ending: Str) {
   demonstration.run.stop()
   pointer.let_go()
   pointer.leave()
+  @uncopied = none
   session.open_linked(puzzle)
 }
 

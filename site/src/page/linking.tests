@@ -218,6 +218,12 @@ test "a link that the browser won't copy is shown" with Copier = RefusingCopier 
   expect tab.is_focused("Link")
   tab.click("Close")
   expect tab.count(css("dialog")) == 0 and tab.texts(css(".equation strong")) == ["13"]
+
+  // Once another link has been pasted, the one that's shown would be for the wrong town.
+  tab.click("Copy link")
+  expect tab.count(css("dialog")) == 1
+  tab.visit("/#ring")
+  expect tab.count(css("dialog")) == 0
 }
 
 test "the help explains links, with one that opens" {
