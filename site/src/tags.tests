@@ -52,6 +52,55 @@ test "a jam is tagged as a backlog only beyond the line, and while a hundred are
   }
 }
 
+test "a backlog drains by an empty walkway that the flow doesn't use" {
+  var puzzle = Puzzle(:village), day = under_way(Puzzle(:village))
+  for _ in 0..3 {
+    puzzle.move(:walkway(walkway(puzzle, "Upper", "Market")), :spare)
+  }
+
+  for _ in 0..2 {
+    puzzle.move(:spare, :walkway(walkway(puzzle, "Market", "Church")))
+    puzzle.move(:spare, :walkway(walkway(puzzle, "Lower", "Pond")))
+  }
+
+  day.reroute(puzzle)
+  empty = walkway(puzzle, "Market", "Pond")
+  expect (puzzle.flow.total, puzzle.flow.loads[empty]) == (11, 0)
+  expect listed(day, puzzle) is [tag] and tag.starts_with("Market") and tag.ends_with("backlog")
+
+  day.pass(500)
+  expect day.arriving == 12 and day.crowd.walking[empty].any(row => not row.is_empty())
+  day.pass(500)
+  expect listed(day, puzzle).is_empty()
+  day.pass(500)
+  for _ in 0..500 {
+    day.pass(1)
+    expect day.arriving == 11
+  }
+
+  day.pass(10_000)
+  expect day.is_full()
+}
+
+test "a backlog drains by a walkway that's drawn for it, though the flow stays the same" {
+  var puzzle = Puzzle(:village), day = under_way(Puzzle(:village))
+  (gate, drawn) = (walkway(puzzle, "Church", "Stadium"), walkway(puzzle, "Church", "Pond"))
+  for _ in 0..3 { puzzle.move(:walkway(gate), :spare) }
+  day.reroute(puzzle)
+  day.pass(400)
+  puzzle.move(:spare, :walkway(gate))
+  day.reroute(puzzle)
+  day.pass(1000)
+  expect puzzle.flow.total == 9 and listed(day, puzzle) == ["Church: 260 backlog"]
+
+  puzzle.move(:spare, :walkway(drawn))
+  day.reroute(puzzle)
+  day.pass(100)
+  expect puzzle.flow.total == 9 and day.crowd.walking[drawn].any(row => not row.is_empty())
+  day.pass(400)
+  expect listed(day, puzzle).is_empty()
+}
+
 // These beats were recorded before an evening could end without anyone.
 test "a town as it begins never has a tag, and its house is full on the same beat as ever" {
   set_time_limit(2m)

@@ -51,6 +51,26 @@ test "a jam is tagged as a backlog once the line has leapt behind it, until it d
   }
 }
 
+test "a backlog beside an empty walkway drains, while the sum and the labels stay the same" {
+  set_time_limit(8m)
+  town = visit().pause_at(:village)
+  for _ in 0..3 { town.tab.press_in("Upper to Market", "-") }
+  for walkway in ["Market to Church", "Market to Church", "Lower to Pond", "Lower to Pond"] {
+    town.tab.press_in(walkway, "+")
+  }
+
+  wait(200ms)
+  labels = town.tab.texts(css(".walkway"))
+  expect labels == ["5", "6", "0/2", "5/5", "6/7", "5/5", "6/9"]
+  expect town.tag_at("Market") is some(tag) and tag.ends_with("backlog")
+  town.tab.click("Fast")
+  expect town.once_settled() == ("5+6=11", "12 got in")
+  wait(3200ms)
+  expect town.tags().is_empty()
+  expect town.once_settled() == ("5+6=11", "11 got in")
+  expect town.tab.texts(css(".walkway")) == labels
+}
+
 test "as they're really laid out, tags fit their words and cover no label, panel or other tag" {
   set_time_limit(8m)
   town = visit().pause_at(:riverside)
