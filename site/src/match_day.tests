@@ -1,8 +1,8 @@
-import graph
 import random
 import ./adviser
 import ./lessons { Lesson }
 import ./names { close, place, walkway }
+import ./rules/stewards { has_room_ahead }
 import ./student { play_at_random }
 
 test "each town's crowd arrives at its greatest flow, and all of it gets in" {
@@ -59,18 +59,6 @@ test "the crowd catches up with a run of moves too, though that can take much lo
   expect beats_to_catch_up(puzzle, 2400) <= 1800
 }
 
-// Whether there's a way to the stadium along walkways that the flow doesn't fill.
-fn has_room_ahead(puzzle: Puzzle, place: Size) -> Bool {
-  network = puzzle.flow.network
-  var roomy = List<(Int, Int)>()
-  for id, way in network.walkways {
-    if puzzle.flow.loads[id] < way.width { roomy.push((way.from, way.to)) }
-  }
-
-  ways = graph.Graph.from_edges(network.places.size, roomy) else panic("a walkway has no end")
-  ways.reached([place])[network.stadium()]
-}
-
 test "an old jam drains away, unless the flow fills every way on from it" {
   var puzzle = Puzzle(each(Lesson.all)), rng = random.new(each(0..8))
   var day = MatchDay(puzzle)
@@ -79,7 +67,7 @@ test "an old jam drains away, unless the flow fills every way on from it" {
   day.reroute(puzzle)
   day.pass(2400)
   for place, queue in day.crowd.queues {
-    if puzzle.flow.network.places[place] != :junction or not has_room_ahead(puzzle, place) {
+    if puzzle.flow.network.places[place] != :junction or not has_room_ahead(puzzle.flow, place) {
       continue
     }
 

@@ -1,3 +1,8 @@
+import random
+import ../lessons { Lesson }
+import ../puzzle { Puzzle }
+import ../student { play_at_random }
+import ./network { Kind }
 import ./samples { Link, network_of }
 
 fn direct_for(edit crowd: Crowd, beats: Int) -> Stewards {
@@ -16,6 +21,81 @@ test "once the crowd settles, it arrives at exactly the greatest flow" (links: [
   before = crowd.queues[6].size
   _ = direct_for(edit crowd, 10)
   expect crowd.queues[6].size - before == 10 * Flow(crowd.network).total
+}
+
+// Whether there's a way to the stadium along walkways that the flow doesn't fill.
+pub fn has_room_ahead(flow: Flow, place: Size) -> Bool {
+  var roomy = List<(Int, Int)>()
+  for id, way in flow.network.walkways {
+    if flow.loads[id] < way.width { roomy.push((way.from, way.to)) }
+  }
+
+  ways = graph.Graph.from_edges(flow.network.places.size, roomy) else panic("a walkway has no end")
+  ways.reached([place])[flow.network.stadium()]
+}
+
+// Puts this many fans at each place, by letting them off trains as if it were a station.
+fn jammed(network: Network, jams: [Int]) -> Crowd {
+  stations = List.filled(network.places.size, Kind.station)
+  lengths = List.filled_by(network.walkways.size, id => Size(1 + id % 3))
+  var crowd = Crowd(Network(stations, network.walkways, 0), lengths)
+  for place, count in jams {
+    for _ in 0..count { crowd.alight(place) }
+  }
+
+  crowd.adapt_to(network)
+  crowd
+}
+
+// At least one more than the flow should get in on each beat, until the jams that can go have gone.
+fn expect_jams_to_drain(network: Network, jams: [Int]) {
+  var crowd = jammed(network, jams)
+  (flow, stadium) = (Flow(network), network.stadium())
+  _ = direct_for(edit crowd, jams.sum() + 100)
+  for place, kind in network.places {
+    if kind != :junction or not has_room_ahead(flow, place) { continue }
+
+    // Nobody is there but the flow's own fans, who stepped off in the last beat.
+    var passing = 0
+    for id, way in network.walkways {
+      if way.to == place { passing += flow.loads[id] }
+    }
+
+    expect crowd.queues[place].size <= passing
+  }
+
+  before = crowd.queues[stadium].size
+  _ = direct_for(edit crowd, 10)
+  expect crowd.queues[stadium].size - before == 10 * flow.total or crowd.on_trains() == 0
+}
+
+// Some are over the size at which nobody presses on toward a junction.
+type Jam = Int where 0 <= it <= 300
+
+test "in any network, every jam with room ahead drains" (links: [Link; 16], jams: [Jam; 4]) {
+  expect_jams_to_drain(network_of(links), [0, 0, jams[0], jams[1], jams[2], jams[3]])
+}
+
+test "so it does at each plaza of each town, however the town has been changed" {
+  set_time_limit(2m)
+  var puzzle = Puzzle(each(Lesson.all)), rng = random.new(each(0..4))
+  for _ in 0..25 {
+    play_at_random(edit puzzle, edit rng, 20)
+    network = puzzle.flow.network
+    expect_jams_to_drain(network, network.places.map(kind => if kind == :junction {
+      20
+    } else {
+      0
+    }))
+  }
+}
+
+test "in any network, all who aren't cut off get in" (links: [Link; 16], jams: [Jam; 6]) {
+  var crowd = jammed(network_of(links), jams)
+  stewards = direct_for(edit crowd, 0)
+  for _ in 0..jams.sum() + 100 { crowd.beat(stewards.share_out(crowd)) }
+  expect crowd.queues[6].size + stewards.stranded(crowd) == jams.sum()
+  expect stewards.stranded(crowd) == stewards.stranded(jammed(crowd.network, jams))
 }
 
 test "the jam is just behind the cut, and moves when the cut does" {
