@@ -68,8 +68,10 @@ test "a backlog drains by an empty walkway that the flow doesn't use" {
   expect (puzzle.flow.total, puzzle.flow.loads[empty]) == (11, 0)
   expect listed(day, puzzle) is [tag] and tag.starts_with("Market") and tag.ends_with("backlog")
 
-  day.pass(500)
-  expect day.arriving == 12 and day.crowd.walking[empty].any(row => not row.is_empty())
+  day.pass(100)
+  expect day.crowd.walking[empty].any(row => not row.is_empty())
+  day.pass(400)
+  expect day.arriving == 12
   day.pass(500)
   expect listed(day, puzzle).is_empty()
   day.pass(500)

@@ -1,5 +1,6 @@
-// Directs the crowd. The greatest flow gets its share of each queue first. Anyone who's left over
-// presses on wherever there's room, so the jams build up just behind the cut.
+// Directs the crowd. The greatest flow gets its share of each queue first. Those who are left over
+// take any spare lanes that lead all the way to the stadium, so an old jam drains if it can. The
+// rest press on wherever there's room, so the jams build up just behind the cut.
 import graph
 import ./crowd { Crowd }
 import ./flow { Flow }
@@ -18,11 +19,12 @@ const junction_room = 260
 // A walkway that the flow doesn't use counts as this much longer, so it's a last resort.
 const detour = 100_000
 
-// `share` is the walkway's load in the greatest flow.
-data Sign { walkway: Size, share: Int }
+// `share` is the walkway's load in the greatest flow. A drain has lanes that the flow leaves spare,
+// and leads nearer to the stadium by way of such lanes alone.
+data Sign { walkway: Size, share: Int, is_drain: Bool }
 
-// The signs are in order, from the shortest way to the stadium to the longest. So the first fan in
-// a queue always gets nearer, and the last few can't walk in circles.
+// The signs are in order, from the shortest way to the stadium to the longest. The first fan in a
+// queue follows the flow or gets nearer, so the last few can't walk in circles.
 pub type Stewards { signs: List<Sign>, pub readonly is_dead_end: List<Bool>, doors: Int }
 
 // They know just which of this network's places are cut off.
@@ -36,13 +38,18 @@ pub fn Stewards.new(flow: Flow, lengths: [Size]) -> Stewards {
 
   costs =
     List.filled_by(lengths.size, id => lengths[id] + if flow.loads[id] > 0 { 0 } else { detour })
-  distances = distances_to_stadium(flow, costs)
+  spare_lanes = List.filled_by(lengths.size, id => flow.network.walkways[id].width - flow.loads[id])
+  distances = distances_to_stadium(flow.network, costs, id => flow.network.walkways[id].width > 0)
+  by_spare_lanes = distances_to_stadium(flow.network, costs, id => spare_lanes[id] > 0)
   var ranked = List<(Int, Sign)>()
   for id, walkway in flow.network.walkways {
     (some(behind), some(ahead)) = (distances[walkway.from], distances[walkway.to]) else continue
     share = flow.loads[id]
-    if walkway.width > 0 and behind > 0 and (share > 0 or ahead < behind) {
-      ranked.push((costs[id] + ahead, Sign { walkway: id, share }))
+    is_drain = spare_lanes[id] > 0
+      and (by_spare_lanes[walkway.from], by_spare_lanes[walkway.to]) is (some(here), some(there))
+      and there < here
+    if walkway.width > 0 and behind > 0 and (share > 0 or is_drain or ahead < behind) {
+      ranked.push((costs[id] + ahead, Sign { walkway: id, share, is_drain }))
     }
   }
 
@@ -54,17 +61,17 @@ pub fn Stewards.new(flow: Flow, lengths: [Size]) -> Stewards {
   }
 }
 
-fn distances_to_stadium(flow: Flow, costs: [Int]) -> List<Int?> {
-  places = flow.network.places
+fn distances_to_stadium(network: Network, costs: [Int], can_take: fn(Size) -> Bool) -> List<Int?> {
+  places = network.places
   var backward = List<(Int, Int)>(), open_costs = List<u32>()
-  for id, walkway in flow.network.walkways {
-    if walkway.width == 0 { continue }
+  for id, walkway in network.walkways {
+    if not can_take(id) { continue }
     backward.push((walkway.to, walkway.from))
     open_costs.push(u32(costs[id]))
   }
 
   ways = graph.Network.from_edges(places.size, backward) else panic("a walkway has no end")
-  paths = ways.shortest_paths([flow.network.stadium()], open_costs)
+  paths = ways.shortest_paths([network.stadium()], open_costs)
   List.filled_by(places.size, place => paths.cost(place))
 }
 
@@ -94,19 +101,20 @@ pub fn Stewards.direct(self, edit crowd: Crowd) {
   crowd.beat(@share_out(crowd))
 }
 
+// Draining comes before pressing on, which could otherwise lead a jam's spare fans back round to
+// it.
+type Turn = flowing | draining | pressing_on
+
 // Deals out each queue a lane at a time, so that a short one is shared among its walkways.
 fn Stewards.share_out(self, crowd: Crowd) -> List<Size> {
   var wanted = List.filled(crowd.walking.size, Size(0))
   var waiting = crowd.queues.map(queue => queue.size)
-  for is_pressing_on in [false, true] {
+  for turn in Turn.all {
     for _ in 0..max_width {
       for sign in @signs {
         walkway = crowd.network.walkways[sign.walkway]
-        limit = if is_pressing_on and has_room(crowd, walkway.to) {
-          walkway.width
-        } else {
-          sign.share
-        }
+        may_fill = turn == :pressing_on or (turn == :draining and sign.is_drain)
+        limit = if may_fill and has_room(crowd, walkway.to) { walkway.width } else { sign.share }
 
         if waiting[walkway.from] == 0 or wanted[sign.walkway] >= limit { continue }
         waiting[walkway.from] -= 1
