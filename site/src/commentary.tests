@@ -1,5 +1,6 @@
 import random
 import ./lessons { Lesson }
+import ./link
 import ./match_day { under_way }
 import ./names { close, walkway }
 import ./student { play_at_random }
@@ -69,6 +70,27 @@ test "the line is said to leap when other walkways are marked" {
   }
 
   expect play(edit puzzle, :spare, pond).starts_with("Up to 10 a beat, and the line has leapt")
+}
+
+test "a walkway that's drawn to a plaza with no way on isn't said to make the line leap" {
+  (ending, from, to, flow) = each(
+    ("one-bridge/Chapel-Bandstand=0", "Mill", "Chapel", 12),
+    ("one-bridge/Boathouse-Orchard=0", "Wharf", "Boathouse", 12),
+    ("village/Church-Stadium=0/Market-Church=0", "Market", "Church", 6),
+  )
+
+  var puzzle = link.open(ending) else panic("the link can't be opened")
+  expect play(edit puzzle, :spare, :walkway(walkway(puzzle, from, to)))
+    == "Still {flow} a beat. {from} to {to} wasn't what held the crowd back, so width there doesn't help yet."
+}
+
+test "the line is said to leap when a walkway is widened past a tie" {
+  var puzzle = Puzzle(:village)
+  (church, gate) = (walkway(puzzle, "Market", "Church"), walkway(puzzle, "Church", "Stadium"))
+  for _ in 0..2 { puzzle.move(:spare, :walkway(church)) }
+  expect play(edit puzzle, :spare, :walkway(church))
+    == "Still 11 a beat. Another set of walkways is just as narrow, and the line has leapt to it."
+  expect puzzle.flow.marked.has(gate) and not puzzle.flow.marked.has(church)
 }
 
 test "a remark has the new flow, and says that the line has leapt only if it has" (seed: u16) {
