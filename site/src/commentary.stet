@@ -2,31 +2,26 @@
 import ./hunt { Hunt }
 import ./match_day { MatchDay }
 import ./puzzle { Puzzle }
+import ./rules/cuts { is_marked }
+import ./rules/flow { Flow }
 import ./rules/network { Holder }
-import ./rules/ties { Ties }
+import ./rules/ties { Ties, is_narrowest }
 
 pub fn describe(before: Puzzle, after: Puzzle, from: Holder, to: Holder) -> Text {
   rate = "{after.flow.total} a beat"
   if describe_goal(before, after) is some(news) { return news }
-  if after.flow.total == 0 {
-    return "There's no way through to the stadium, so everyone waits."
-  }
-
-  if after.flow.total < before.flow.total {
-    return "Down to {rate}. That width was needed where it was."
-  }
-
-  if after.flow.total == before.flow.total {
-    return "Still {rate}. {why_no_gain(before, from, to)}"
-  }
-
-  if after.flow.is_near == before.flow.is_near {
-    "Up to {rate}. The line stays where it is, since nowhere else is narrower."
-  } else if after.flow.marked.all(id => leads_out(before, :walkway(id))) {
-    // A dead end can change sides without changing which walkways are marked.
-    "Up to {rate}, and the same narrow place still holds the crowd back."
-  } else {
-    "Up to {rate}, and the line has leapt to another narrow place."
+  match effect_of(before.flow, after.flow, from, to) {
+    :blocked => "There's no way through to the stadium, so everyone waits."
+    :lowered => "Down to {rate}. That width was needed where it was."
+    :spared => "Still {rate}. The crowd can do without that width, and now it's spare."
+    :along_line => "Still {rate}. Moving width along the line doesn't change its sum."
+    :tied(id) => "Still {rate}. {before.town.walkway_name(id)} was on a narrowest line, but another is just as narrow."
+    :no_help(id) => "Still {rate}. {before.town.walkway_name(id)} wasn't what held the crowd back, so width there doesn't help yet."
+    :leapt_to_tie =>
+      "Still {rate}. Another set of walkways is just as narrow, and the line has leapt to it."
+    :line_stayed => "Up to {rate}. The line stays where it is, since nowhere else is narrower."
+    :same_place => "Up to {rate}, and the same narrow place still holds the crowd back."
+    :leapt => "Up to {rate}, and the line has leapt to another narrow place."
   }
 }
 
@@ -35,26 +30,59 @@ pub fn describe_goal(before: Puzzle, after: Puzzle) -> Text? {
   "That's the goal: {after.flow.total} a beat, on the same budget!"
 }
 
-fn why_no_gain(before: Puzzle, from: Holder, to: Holder) -> Text {
-  :walkway(id) = to else return "The crowd can do without that width, and now it's spare."
-  if not leads_out(before, to) {
-    name = before.town.walkway_name(id)
-    if Ties(before.flow).marks(id) {
-      return "{name} was on a narrowest line, but another is just as narrow."
-    }
+// What a move did to the flow and its line.
+type Effect =
+  | blocked
+  | lowered
+  | spared
+  | along_line
+  | tied(Size)
+  | no_help(Size)
+  | leapt_to_tie
+  | line_stayed
+  | same_place
+  | leapt
 
-    "{name} wasn't what held the crowd back, so width there doesn't help yet."
-  } else if leads_out(before, from) {
-    "Moving width along the line doesn't change its sum."
-  } else {
-    "Another set of walkways is just as narrow, and the line has leapt to it."
+fn effect_of(before: Flow, after: Flow, from: Holder, to: Holder) -> Effect {
+  // The line has leapt only if the marked walkways have changed.
+  claim if result is :leapt | :leapt_to_tie {
+    any id: Size { before.marked.has(id) != after.marked.has(id) }
   }
+
+  // Another is just as narrow only if the line that was leapt to has the same sum, or if the
+  // walkway was on a narrowest line other than the bright one.
+  claim if result is :leapt_to_tie { after.total == before.total }
+  claim if result is :tied(id) {
+    not before.marked.has(id) and any line: List<Bool> {
+      is_narrowest(before, line) and is_marked(before.network, line, id)
+    }
+  }
+
+  if after.total == 0 { return :blocked }
+  if after.total < before.total { return :lowered }
+  if after.total > before.total {
+    if after.is_near == before.is_near { return :line_stayed }
+
+    // A dead end can change sides without changing which walkways are marked.
+    return if after.marked.all(id => leads_out(before, :walkway(id))) {
+      :same_place
+    } else {
+      :leapt
+    }
+  }
+
+  :walkway(id) = to else return :spared
+  if not leads_out(before, to) {
+    return if Ties(before).marks(id) { :tied(id) } else { :no_help(id) }
+  }
+
+  if leads_out(before, from) { :along_line } else { :leapt_to_tie }
 }
 
-fn leads_out(puzzle: Puzzle, holder: Holder) -> Bool {
+fn leads_out(flow: Flow, holder: Holder) -> Bool {
   :walkway(id) = holder else return false
-  walkway = puzzle.flow.network.walkways[id]
-  puzzle.flow.is_near[walkway.from] and not puzzle.flow.is_near[walkway.to]
+  walkway = flow.network.walkways[id]
+  flow.is_near[walkway.from] and not flow.is_near[walkway.to]
 }
 
 pub fn introduce_hunt(hunt: Hunt) -> Text {

@@ -119,6 +119,29 @@ test "a remark has the new flow, and says that the line has leapt only if it has
   }
 }
 
+test "wherever width goes, even to a new walkway, a leap or a tie is told of only if there's one" {
+  set_time_limit(2m)
+  var position = Puzzle(each(Lesson.all)), rng = random.new(each(0..3))
+  for _ in 0..8 {
+    play_at_random(edit position, edit rng, 40)
+    before = position.flow
+    for to in 0..position.town.paths.size {
+      var puzzle = copy position
+      from = rng.choice(position.open_walkways().map(id => Holder.walkway(id)) + [Holder.spare])
+        else panic("there's always the spare pile")
+      remark = play(edit puzzle, from, :walkway(to)) catch _ { continue }
+      after = puzzle.flow
+      if remark.contains("leapt") { expect after.marked != before.marked }
+      if remark.contains("just as narrow") {
+        expect after.total == before.total
+        expect after.marked != before.marked or Ties(before).lines.size > 1
+      }
+
+      if remark.contains("wasn't what held") { expect not Ties(before).marks(to) }
+    }
+  }
+}
+
 test "an ending says how many got in, and how many were cut off" {
   var puzzle = Puzzle(:village), day = under_way(Puzzle(:village))
   var undisturbed = copy day
