@@ -76,7 +76,10 @@ fn effect_of(before: Flow, after: Flow, from: Holder, to: Holder) -> Effect {
     return if Ties(before).marks(id) { :tied(id) } else { :no_help(id) }
   }
 
-  if leads_out(before, from) { :along_line } else { :leapt_to_tie }
+  if leads_out(before, from) { return :along_line }
+
+  // A new walkway to a dead end only brings that plaza behind the line.
+  if Set.of(after.marked) == Set.of(before.marked) { :no_help(id) } else { :leapt_to_tie }
 }
 
 fn leads_out(flow: Flow, holder: Holder) -> Bool {
