@@ -80,6 +80,21 @@ test "on a phone, no name is on a train, on anything that's read, or by the wron
   }
 }
 
+// Otherwise a tap there could be meant for either.
+test "on a large screen too, no name is under a walkway's label" {
+  var puzzle = Puzzle(each(Lesson.all)), rng = random.new(0)
+  lens = Lens(puzzle.town, each(vec2(1000, 600), vec2(1280, 800), vec2(1920, 1080)))
+  is_hunting = each(false, true)
+  for _ in 0..12 {
+    labels = walkway_labels(puzzle, lens, is_hunting)
+    for _, name in name_patches(puzzle, lens, [], is_hunting: is_hunting) {
+      expect labels.all(label => are_apart(name, label))
+    }
+
+    play_at_random(edit puzzle, edit rng, 40)
+  }
+}
+
 test "a phone of 390 by 800 or more names every station, whichever way it's held" {
   var puzzle = Puzzle(each(Lesson.all)), rng = random.new(0)
   (width, height) = each((390, 800), (430, 932), (800, 390), (932, 430))

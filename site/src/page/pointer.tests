@@ -1,5 +1,7 @@
 // What a click, a tap or a drag does on the words that lie over the town.
 import test_tabs { css }
+import ../lessons { Lesson }
+import ../puzzle { Puzzle }
 import ../visitor { Visit, number_in, visit }
 
 with test_tabs
@@ -46,4 +48,76 @@ test "a walkway is drawn by a drag from one name to another, or by a tap on each
   expect not town.tab.is_visible("Church to Orchard")
   for name in ["Church", "Orchard"] { tap_on(town, name) }
   expect town.tab.texts("Church to Orchard") == ["0/1"]
+}
+
+// Two points that are just inside a label's left and right ends.
+fn ends_of(town: Visit, label: Str) -> List<(F64, F64)> {
+  box = town.tab.bounding_box(label)
+  [(box.x + 1.0, box.y + box.height * 0.3), (box.x + box.width - 1.0, box.y + box.height * 0.7)]
+}
+
+test "in a hunt, each end of every name that's shown is that place, and moves no width" {
+  set_time_limit(8m)
+  (width, height) = each((390, 800), (740, 360), (1280, 800))
+  first = visit(width, height, by_touch: true)
+  for button in ["Pause", "Find the line"] { first.tab.tap(button) }
+  for lesson in Lesson.all {
+    town = first.go_to(lesson)
+    shown = town.tab.texts(css(".place:not(.unnamed)"))
+    for site in lesson.town().sites.filter(it => shown.has(it.name)) {
+      for k, at in ends_of(town, site.name) {
+        tap_at(town, at)
+        if site.kind == :station {
+          expect town.remark() == "The stations stay behind your line, and the stadium beyond it."
+        } else {
+          expect (site.name, town.tab.texts(css(".behind.junction")).has(site.name))
+            == (site.name, k == 0)
+        }
+      }
+    }
+
+    expect town.tab.is_disabled("Undo")
+  }
+}
+
+test "each end of every walkway's label is that walkway, in a hunt and outside one" {
+  set_time_limit(8m)
+  town = visit(390, 800, by_touch: true).pause_at(:riverside)
+  puzzle = Puzzle(:riverside)
+  for _ in 0..2 {
+    for id in puzzle.open_walkways() {
+      name = puzzle.town.walkway_name(id)
+      for at in ends_of(town, name) {
+        tap_at(town, at)
+        expect (name, town.tab.texts(name)[0].ends_with("{puzzle.width_of(id) + 1}"))
+          == (name, true)
+        town.tab.press("ctrl+z")
+      }
+    }
+
+    town.tab.tap("Find the line")
+  }
+}
+
+test "a name that has no room counts only while the focus shows it" {
+  set_time_limit(8m)
+  town = visit(667, 320, by_touch: true).pause_at(:riverside)
+  town.tab.tap("Find the line")
+  hidden = town.tab.texts(css(".unnamed.junction"))
+  expect not hidden.is_empty()
+  for name in hidden {
+    at = middle_of(town, name)
+    tap_at(town, at)
+    expect (name, town.tab.attribute(name, "aria-description")) == (name, "Beyond your line")
+  }
+
+  town.tab.tap("Start over")
+  for _ in 0..2 { town.tab.tap("Find the line") }
+  for name in hidden {
+    town.tab.press_in(name, "shift")
+    tap_on(town, name)
+    expect (name, town.tab.attribute(name, "aria-description")) == (name, "Behind your line")
+  }
+
+  expect town.budget() == "4 spare + 123 built = 127"
 }
