@@ -1,8 +1,10 @@
-// Where the names and the tags go in the window. It's all in pixels.
+// Where the names and the tags go in the window, and what a pointer there is on. It's all in
+// pixels.
 import math { tau }
 import shading { Vec2, direction, vec2 }
 import ./draw/railways
 import ./geometry { Segment }
+import ./hand { Target, target_at }
 import ./lens { Lens, swapped_if }
 import ./puzzle { Puzzle }
 import ./town { Site, plaza_radius }
@@ -16,6 +18,8 @@ fn Patch.overlap(self, other: Patch) -> F32 {
 }
 
 fn Patch.is_clear_of(self, others: [Patch]) -> Bool { others.all(other => @overlap(other) == 0) }
+
+fn Patch.covers(self, pixel: Vec2) -> Bool { @distance_to(pixel) == 0 }
 
 fn Patch.distance_to(self, pixel: Vec2) -> F32 {
   ((pixel - @middle).abs() - @size / 2).max(Vec2.zero()).length()
@@ -84,7 +88,8 @@ fn tracks(puzzle: Puzzle, lens: Lens, station: Site) -> Patch {
 fn is_cramped(lens: Lens) -> Bool { lens.is_tall or lens.scale < 4 }
 
 // Finds a patch for each name that's shown. Where it's cramped, a name keeps off the trains, the
-// other places and all that's read. If there's no room for it, it isn't shown.
+// other places and all that's read. So does one whose usual spot is under a walkway's label. If
+// there's no room for it, it isn't shown.
 pub fn name_patches(
   puzzle: Puzzle,
   lens: Lens,
@@ -92,11 +97,13 @@ pub fn name_patches(
   is_hunting: Bool = false,
 ) -> Map<Size, Patch> {
   var patches = Map<Size, Patch>()
-  var taken = walkway_labels(puzzle, lens, is_hunting) + tags
+  labels = walkway_labels(puzzle, lens, is_hunting)
+  var taken = labels + tags
   for place, site in puzzle.town.sites {
     if site.kind == :stadium { continue }
     usual = Patch { middle: name_position(puzzle, lens, site), size: name_size(lens, site) }
-    found = if is_cramped(lens) { spot_for_name(puzzle, lens, site, taken) } else { usual }
+    fits = not is_cramped(lens) and usual.is_clear_of(labels)
+    found = if fits { usual } else { spot_for_name(puzzle, lens, site, taken) }
     patch = found else continue
     patches[place] = patch
     taken.push(patch)
@@ -137,6 +144,38 @@ fn spots_around(lens: Lens, site: Site) -> List<Patch> {
     nearest = lens.to_window(site.at) + heading * (plaza_radius * lens.scale + gap)
     Patch { middle: nearest + (heading * 2).map(it => it.clamp(-1, 1)) * size / 2, size }
   })
+}
+
+// A name that's shown counts as its place, and a label as its walkway, whatever lies under them.
+// But a label never takes a tap from a place.
+pub fn target_under(
+  puzzle: Puzzle,
+  lens: Lens,
+  names: Map<Size, Patch>,
+  pixel: Vec2,
+  is_hunting: Bool = false,
+) -> Target {
+  claim every _, name in names {
+    if name.covers(pixel) {
+      result is :place(place) and names.get(place) is some(its) and its.covers(pixel)
+    }
+  }
+
+  claim if puzzle.town.place_at(lens.to_town(pixel)) is not none { result is :place(_) }
+
+  for place, name in names {
+    invariant every other, its in names { _rest.has(other) or not its.covers(pixel) }
+
+    if name.covers(pixel) { return :place(place) }
+  }
+
+  point = lens.to_town(pixel)
+  beneath = target_at(puzzle, point)
+  if beneath is :place(_) { return beneath }
+  labeled = puzzle.open_walkways()
+    .filter(id => walkway_label(puzzle, lens, id, is_hunting: is_hunting).covers(pixel))
+    .min_by(id => (puzzle.town.paths[id].middle() - point).length())
+  if labeled is some(id) { :holder(:walkway(id)) } else { beneath }
 }
 
 // The plazas, and the names that would be shown without any tags.

@@ -95,6 +95,36 @@ test "on a large screen too, no name is under a walkway's label" {
   }
 }
 
+test "in any window, a place's middle and its name are that place, and a label is its walkway" {
+  set_time_limit(2m)
+  var puzzle = Puzzle(each(Lesson.all)), rng = random.new(0)
+  lens = Lens(
+    puzzle.town,
+    each(vec2(390, 800), vec2(320, 568), vec2(640, 280), vec2(740, 360), vec2(1280, 800)),
+  )
+  is_hunting = each(false, true)
+  for _ in 0..4 {
+    names = name_patches(puzzle, lens, [], is_hunting: is_hunting)
+    var wanted = List<(Vec2, Target)>()
+    for place, site in puzzle.town.sites { wanted.push((lens.to_window(site.at), :place(place))) }
+    for place, name in names {
+      for corner in [vec2(-1, -1), vec2(-1, 1), vec2(1, -1), vec2(1, 1)] {
+        wanted.push((name.middle + corner * name.size * 0.49, :place(place)))
+      }
+    }
+
+    for id in puzzle.open_walkways() {
+      wanted.push((lens.to_window(puzzle.town.paths[id].middle()), :holder(:walkway(id))))
+    }
+
+    for (pixel, target) in wanted {
+      expect target_under(puzzle, lens, names, pixel, is_hunting: is_hunting) == target
+    }
+
+    play_at_random(edit puzzle, edit rng, 40)
+  }
+}
+
 test "a phone of 390 by 800 or more names every station, whichever way it's held" {
   var puzzle = Puzzle(each(Lesson.all)), rng = random.new(0)
   (width, height) = each((390, 800), (430, 932), (800, 390), (932, 430))

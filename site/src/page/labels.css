@@ -18,6 +18,7 @@
 
 /* The stadium speaks for itself, and a phone may have no room for a name. */
 .place.unnamed:not(:focus-visible) { opacity: 0; }
+.place.unnamed:focus-visible { z-index: 3; }
 
 /* A tag is opaque, so that it can be read over a jam. It lies over the strings and the names, and under the walkways' labels. */
 .tag, .string { --tint: #f1f3ff; }

@@ -1,31 +1,21 @@
 // The words and numbers that lie over the town. All but the tags are buttons, for the sake of the
-// keyboard. The pointer goes straight through them.
+// keyboard. The pointer goes straight through them, and pointer.stet works out what it's on.
 import ../layout { Patch }
 import ../tags { Tag }
 import ./clock
+import ./patches
 import ./pointer
 import ./session
 
 pub view Labels() {
-  // The tags' numbers change on each beat, but things are laid out again only if their places do.
-  live tagged = clock.tags.map(tag => tag.place)
-  live tag_patches =
-    layout.tag_patches(session.current, session.framing, @tagged, is_hunting: session.is_hunting)
-  live name_patches = layout.name_patches(
-    session.current,
-    session.framing,
-    @tag_patches.values(),
-    is_hunting: session.is_hunting,
-  )
-
   <div class="labels" style.font-size="{layout.font_size(session.framing)}px">
     for tag in clock.tags {
-      patch = @tag_patches.get(tag.place) else continue
+      patch = patches.tags.get(tag.place) else continue
       <PlaceTag tag={tag} patch={patch}/>
     }
     for id in session.current.open_walkways() { <WalkwayLabel id={id}/> }
     for place in 0..session.current.town.sites.size {
-      <PlaceLabel place={place} patch={@name_patches.get(place)}/>
+      <PlaceLabel place={place} patch={patches.names.get(place)}/>
     }
   </div>
 }

@@ -2,11 +2,14 @@
 import page
 import shading { Vec2, vec2 }
 import extra/gestures
-import ../hand { Hand, Target, target_at }
+import ../hand { Hand, Target }
+import ../layout
+import ./patches
 import ./session
 
 pub var student = Hand {}
 var pointers = gestures.Pointers.new()
+var last_focused: Target = :ground
 
 pub fn press(event: PointerEvent) {
   if event.button != 0 { return }
@@ -45,7 +48,9 @@ pub fn narrow(event: PointerEvent) {
 }
 
 // From the keyboard, the focus stands in for the pointer, and Enter for a tap.
-pub fn focus(target: Target, at: Vec2) { (@student.over, @student.at) = (target, at) }
+pub fn focus(target: Target, at: Vec2) {
+  (@student.over, @student.at, @last_focused) = (target, at, target)
+}
 
 pub fn tap(target: Target) {
   @student.over = target
@@ -67,15 +72,25 @@ fn release(is_tap: Bool) {
 }
 
 fn point(event: PointerEvent) {
-  @student.at = session.framing.to_town(vec2(F32(event.x), F32(event.y)))
-  @student.over = if is_on_spare_pile(event) {
+  pixel = vec2(F32(event.x), F32(event.y))
+  @student.at = session.framing.to_town(pixel)
+  @student.over = if is_on("#spare-pile", event) {
     :holder(:spare)
+  } else if is_on(".unnamed:focus-visible", event) {
+    // This name has no patch, and is shown over the rest while it has the focus.
+    @last_focused
   } else {
-    target_at(session.current, @student.at)
+    layout.target_under(
+      session.current,
+      session.framing,
+      patches.names,
+      pixel,
+      is_hunting: session.is_hunting,
+    )
   }
 }
 
-fn is_on_spare_pile(event: PointerEvent) -> Bool {
-  pile = page.rect("#spare-pile") else return false
-  0.0 <= event.client_x - pile.x <= pile.width and 0.0 <= event.client_y - pile.y <= pile.height
+fn is_on(selector: Str, event: PointerEvent) -> Bool {
+  box = page.rect(selector) else return false
+  0.0 <= event.client_x - box.x <= box.width and 0.0 <= event.client_y - box.y <= box.height
 }

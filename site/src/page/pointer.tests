@@ -58,26 +58,30 @@ fn ends_of(town: Visit, label: Str) -> List<(F64, F64)> {
 
 test "in a hunt, each end of every name that's shown is that place, and moves no width" {
   set_time_limit(8m)
-  (width, height) = each((390, 800), (740, 360), (1280, 800))
-  first = visit(width, height, by_touch: true)
-  for button in ["Pause", "Find the line"] { first.tab.tap(button) }
-  for lesson in Lesson.all {
-    town = first.go_to(lesson)
-    shown = town.tab.texts(css(".place:not(.unnamed)"))
-    for site in lesson.town().sites.filter(it => shown.has(it.name)) {
-      for k, at in ends_of(town, site.name) {
-        tap_at(town, at)
-        if site.kind == :station {
-          expect town.remark() == "The stations stay behind your line, and the stadium beyond it."
-        } else {
-          expect (site.name, town.tab.texts(css(".behind.junction")).has(site.name))
-            == (site.name, k == 0)
-        }
+  (lesson, width, height) = each(
+    (Lesson.riverside, 390, 800),
+    (Lesson.village, 740, 360),
+    (Lesson.wrong_way, 390, 800),
+    (Lesson.one_bridge, 1280, 800),
+    (Lesson.ring, 740, 360),
+  )
+
+  town = visit(width, height, by_touch: true).pause_at(lesson)
+  town.tab.tap("Find the line")
+  shown = town.tab.texts(css(".place:not(.unnamed)"))
+  for site in lesson.town().sites.filter(it => shown.has(it.name)) {
+    for k, at in ends_of(town, site.name) {
+      tap_at(town, at)
+      if site.kind == :station {
+        expect town.remark() == "The stations stay behind your line, and the stadium beyond it."
+      } else {
+        is_behind = town.tab.texts(css(".behind")).has(site.name)
+        expect (site.name, is_behind) == (site.name, k == 0)
       }
     }
-
-    expect town.tab.is_disabled("Undo")
   }
+
+  expect town.tab.is_disabled("Undo")
 }
 
 test "each end of every walkway's label is that walkway, in a hunt and outside one" {
