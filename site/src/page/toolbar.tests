@@ -11,7 +11,7 @@ fn open_by_touch(address: Str) -> BrowserTab {
 }
 
 // Every button and tab is wholly on the screen, can be hit by a finger, and lies over nothing.
-fn expect_buttons_to_fit(tab: BrowserTab, width: Int, height: Int) {
+pub fn expect_buttons_to_fit(tab: BrowserTab, width: Int, height: Int) {
   tab.resize(width, height)
   buttons = tab.bounding_boxes(css("[role=tab], footer button"))
   boxes = buttons + tab.bounding_boxes(css(".remark, .budget p, .planks"))
