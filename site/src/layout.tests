@@ -125,6 +125,40 @@ test "in any window, a place's middle and its name are that place, and a label i
   }
 }
 
+type Across = Int where 640 <= it <= 2000
+type Down = Int where 280 <= it <= 1200
+
+fn expect_words_between_panels(puzzle: Puzzle, width: Int, height: Int) {
+  lens = Lens(puzzle.town, vec2(F32(width), F32(height)))
+  for is_hunting in [false, true] {
+    // These are the labels of all the walkways that could be drawn, too.
+    labels = List.filled_by(
+      puzzle.town.paths.size,
+      id => walkway_label(puzzle, lens, id, is_hunting: is_hunting),
+    )
+    for patch in labels + name_patches(puzzle, lens, [], is_hunting: is_hunting).values() {
+      expect lens.is_between_panels(patch.middle, patch.size)
+    }
+  }
+}
+
+test "from 640 by 280 up, every label and name is between the panels" (
+  lesson: Lesson,
+  width: Across,
+  height: Down,
+) {
+  expect_words_between_panels(Puzzle(lesson), width, height)
+}
+
+test "so they are where the town has least room, however it has been changed" {
+  var puzzle = Puzzle(each(Lesson.all)), rng = random.new(0)
+  (width, height) = each((640, 280), (2000, 280), (840, 360), (721, 501), (1101, 501), (640, 640))
+  for _ in 0..6 {
+    expect_words_between_panels(puzzle, width, height)
+    play_at_random(edit puzzle, edit rng, 40)
+  }
+}
+
 test "a phone of 390 by 800 or more names every station, whichever way it's held" {
   var puzzle = Puzzle(each(Lesson.all)), rng = random.new(0)
   (width, height) = each((390, 800), (430, 932), (800, 390), (932, 430))
