@@ -34,11 +34,11 @@ pub fn name_position(puzzle: Puzzle, lens: Lens, site: Site) -> Vec2 {
   middle = lens.to_window(site.at)
   drop = vec2(0, plaza_radius * lens.scale + 11)
   paths = open_paths(puzzle)
-  if room_around(paths, lens, middle - drop) > room_around(paths, lens, middle + drop) {
-    middle - drop
-  } else {
-    middle + drop
-  }
+  is_above = room_around(paths, lens, middle - drop) > room_around(paths, lens, middle + drop)
+  lens.keep_between_panels(
+    if is_above { middle - drop } else { middle + drop },
+    name_size(lens, site),
+  )
 }
 
 fn open_paths(puzzle: Puzzle) -> List<Segment> {

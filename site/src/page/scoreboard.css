@@ -1,4 +1,5 @@
-header { position: fixed; inset: 0 0 auto; z-index: 1; display: grid; grid-template-columns: minmax(max-content, 1fr) auto minmax(min-content, 1fr); gap: 4px 16px; align-items: center; padding: 12px 22px 30px; background: linear-gradient(#070813f2 58%, transparent); pointer-events: none; }
+/* The panel and its shade have to keep to the room that lens.stet leaves for them. */
+header { position: fixed; inset: 0 0 auto; z-index: 1; display: grid; grid-template-columns: minmax(max-content, 1fr) auto minmax(min-content, 1fr); gap: 4px 16px; align-content: start; align-items: center; min-height: 92px; padding: 12px 22px 0; background: linear-gradient(#070813f2 64%, transparent); pointer-events: none; }
 h1 { margin: 0; font: 500 24px/1.2 Georgia, "Times New Roman", serif; }
 p { margin: 0; }
 
@@ -26,20 +27,22 @@ progress { width: 190px; height: 4px; --primary: var(--gold); }
 
 @keyframes arrive { from { scale: 1.6; opacity: 0; } }
 
+/* A long sum does without its discs, or it would wrap and push the panel over the town. */
+@media (max-width: 1200px), (max-height: 359px) {
+  .equation.long { gap: 0 0.15em; font-size: 12px; }
+  .equation.long b { width: auto; background: none; color: var(--line); }
+}
+
 @media (max-width: 1100px) {
   header { padding-inline: 14px; }
   .towns :global([role="tablist"]) { gap: 0 10px; }
   .equation { font-size: 14px; }
-
-  /* A long sum does without its discs, or it would wrap and push the panel over the town. */
-  .equation.long { gap: 0 0.15em; font-size: 12px; }
-  .equation.long b { width: auto; background: none; color: var(--line); }
   .attendance, .caption { font-size: 11px; }
   progress { width: 130px; }
 }
 
 @media (max-width: 720px) {
-  header { grid-template-columns: minmax(0, 1fr); padding: 8px 12px 20px; }
+  header { grid-template-columns: minmax(0, 1fr); padding: 8px 12px 16px; }
   h1 { font-size: 18px; text-align: center; }
   .towns :global([role="tablist"]) { justify-content: safe center; }
   .attendance { display: flex; gap: 12px; justify-content: center; text-align: center; }
@@ -52,10 +55,22 @@ progress { width: 190px; height: 4px; --primary: var(--gold); }
   .towns :global([role="tab"]) { font-size: 12px; }
 }
 
-/* A phone that's held sideways has no room for the title, or for the panel to stack. */
-@media (min-width: 560px) and (max-width: 720px) and (orientation: landscape) {
-  header { grid-template-columns: max-content minmax(0, 1fr); gap: 0 12px; padding-top: 4px; }
+/* A phone that's held sideways has room for two low rows, and none for the title. */
+@media (min-width: 560px) and (max-width: 720px) and (orientation: landscape),
+  (min-width: 721px) and (max-width: 839px) and (max-height: 500px),
+  (min-width: 721px) and (max-height: 359px) {
+  header { grid-template-columns: max-content minmax(0, 1fr); gap: 0 8px; min-height: 50px; padding: 1px 8px 0; background: linear-gradient(#070813f2 80%, transparent); }
   h1 { position: absolute; clip-path: inset(50%); }
-  .sum { grid-area: 2 / 1 / auto / -1; }
+  .towns :global([role="tablist"]) { gap: 0 10px; }
+  .towns :global([role="tab"]) { height: 24px; }
   .attendance { display: grid; gap: 0; justify-content: end; text-align: right; }
+  .attendance, .caption { font-size: 11px; line-height: 12px; }
+  progress { display: none; }
+
+  .sum { grid-area: 2 / 1 / auto / -1; display: flex; gap: 10px; align-items: center; justify-content: center; min-height: 24px; }
+  .sum .caption { flex: 1 1 0; min-width: 130px; max-width: max-content; }
+  .equation { font-size: 13px; }
+  .equation.long { gap: 0 0.05em; }
+  .equation strong { font-size: 22px; line-height: 1; }
+  .goal, .ties, .flow-rate { display: inline-block; margin-left: 4px; padding: 0 5px; line-height: 10px; }
 }

@@ -1,4 +1,5 @@
-footer { position: fixed; inset: auto 0 0; display: grid; grid-template-columns: auto 1fr auto auto; gap: 6px; align-items: center; padding: 30px 22px 14px; background: linear-gradient(transparent, #070813f2 50%); pointer-events: none; }
+/* The panel and its shade have to keep to the room that lens.stet leaves for them. */
+footer { position: fixed; inset: auto 0 0; display: grid; grid-template-columns: auto 1fr auto auto; gap: 6px; align-content: end; align-items: center; min-height: 84px; padding: 0 22px 14px; background: linear-gradient(transparent, #070813f2 28px); pointer-events: none; }
 p { margin: 0; }
 
 .budget { min-width: 180px; color: var(--dim); font-size: 13px; }
@@ -6,7 +7,7 @@ p { margin: 0; }
 .planks { display: flex; gap: 4px; align-items: center; height: 26px; }
 .planks i { width: 8px; height: 22px; border-radius: 3px; background: var(--gold); box-shadow: 0 0 10px #ffb83080; }
 
-.words { display: grid; gap: 3px; margin-inline: 18px; line-height: 1.3; text-align: center; text-wrap: balance; }
+.words { display: grid; gap: 3px; margin-inline: 18px; line-height: 1.3; text-align: center; text-wrap: balance; text-shadow: 0 0 3px #070813, 0 0 6px #070813, 0 0 6px #070813; }
 .hint { color: var(--dim); font-size: 12px; }
 .remark { color: #f1f3ff; font-size: 15px; }
 .remark.refusal { color: #ff9ca7; }
@@ -20,6 +21,11 @@ p { margin: 0; }
 
 .find { border: 1px solid var(--hunt); background: #0b0d1c; color: var(--hunt); white-space: nowrap; pointer-events: auto; }
 .find[aria-pressed="true"] { background: var(--hunt); color: #03141d; }
+
+/* The remark is in a narrow column here, and may take three lines. */
+@media (min-width: 1001px) and (max-width: 1399px) and (min-height: 501px) {
+  footer { min-height: 108px; }
+}
 
 @media (max-width: 1100px) {
   footer { padding-inline: 14px; }
@@ -52,8 +58,13 @@ p { margin: 0; }
   .show-me { min-width: 5.4em; padding-inline: 4px; font-size: 13px; }
 }
 
-@media (min-width: 560px) and (max-width: 720px) and (orientation: landscape) {
-  footer { grid-template-columns: minmax(150px, 1fr) auto auto; gap: 0 4px; padding-bottom: 4px; }
+/* A phone that's held sideways has room for the buttons, and two close lines of remark. */
+@media (min-width: 560px) and (max-width: 720px) and (orientation: landscape),
+  (min-width: 721px) and (max-width: 839px) and (max-height: 500px),
+  (min-width: 721px) and (max-height: 359px) {
+  footer { grid-template-columns: minmax(150px, 1fr) auto auto; gap: 0 4px; min-height: 70px; padding: 0 8px 2px; background: linear-gradient(transparent, #070813f2 14px); }
+  .words { grid-column: 1 / -1; order: -1; align-content: center; min-height: 20px; margin: 0; }
+  .remark { font-size: 12px; line-height: 1; }
   .budget { display: block; min-width: 0; font-size: 12px; }
   .find { height: 32px; }
   .show-me { min-width: 5.4em; padding-inline: 8px; font-size: 13px; }
