@@ -1,6 +1,7 @@
+import math { tau }
 import random
-import shading { vec2 }
-import test_tabs { becomes_true, css, open_tab, wait }
+import shading { direction, vec2 }
+import test_tabs { TestColor, becomes_true, css, open_tab, wait }
 import ./adviser
 import ./colors {
   is_amber, is_curb, is_grass, is_leaves, is_line, is_red, is_roof, is_violet, is_water,
@@ -8,7 +9,8 @@ import ./colors {
 import ./draw/buildings
 import ./lessons { Lesson, introduction }
 import ./puzzle { Puzzle }
-import ./visitor { expect_town_between_panels, fans_inside, number_in, visit }
+import ./town { stadium_radii }
+import ./visitor { Visit, expect_town_between_panels, fans_inside, number_in, visit }
 
 with test_tabs
 
@@ -362,6 +364,53 @@ test "the stadium fills, there are fireworks, and the next evening begins" {
 
   wait(15s)
   expect fans_inside(town.tab) == 0
+}
+
+// For each block of seats, how many of four spots along a row have a fan of this color.
+fn fans_by_block(town: Visit, row: F32, has_color: fn(TestColor) -> Bool) -> List<Int> {
+  List.filled_by(24, block => {
+    List
+      .filled_by(4, k => {
+        angle = (F32(block) + 0.2 + F32(k) * 0.2) * tau / 24
+        at = Lesson.village.town().stadium() + direction(angle) * stadium_radii * row
+        town.color(at.x, at.y)
+      })
+      .count(has_color)
+  })
+}
+
+fn is_fan(color: TestColor) -> Bool { color.r > 100 and color.r > color.b }
+
+test "with one station cut off, the stands are half full at 40,000 and have no bare block at the end" {
+  set_time_limit(12m)
+  town = visit(address: "/#village/Lower-Pond=0").go_to(:village)
+  town.tab.click("Fast")
+  expect becomes_true(2m, () => fans_inside(town.tab) > 40_000)
+  town.look()
+  expect fans_by_block(town, 0.62, is_amber).all(fans => fans >= 3)
+  expect fans_by_block(town, 0.82, is_fan).sum() < 24
+
+  expect becomes_true(2m, () => town.remark().starts_with("Full house!"))
+  wait(2s)
+  town.look()
+  for row in [F32(0.62), 0.82] {
+    expect fans_by_block(town, row, is_amber).all(fans => fans >= 3)
+    expect fans_by_block(town, row, is_red).sum() == 0
+  }
+}
+
+test "an untouched Village ends with no bare block, and with stripes of both stations' colors" {
+  set_time_limit(12m)
+  town = visit().go_to(:village)
+  town.tab.click("Fast")
+  expect becomes_true(2m, () => town.remark().starts_with("Full house!"))
+  wait(2s)
+  town.look()
+  for row in [F32(0.62), 0.82] {
+    expect fans_by_block(town, row, is_fan).all(fans => fans >= 3)
+    expect fans_by_block(town, row, is_amber).count(fans => fans >= 3) >= 10
+    expect fans_by_block(town, row, is_red).count(fans => fans >= 2) >= 10
+  }
 }
 
 test "the keyboard can do all that the pointer can" {
