@@ -1,10 +1,11 @@
+import math { tau }
 import random
 import ./draw/fans { has_cues_for, positions }
 import ./hunt { Hunt }
 import ./lessons { Lesson }
 import ./names { close, place, walkway }
 import ./student { play_at_random }
-import ./town { lane_width, plaza_radius }
+import ./town { lane_width, plaza_radius, stadium_radii }
 
 test "the dots and the decks take on each change, even in a pause, and the evening goes on" {
   var puzzle = Puzzle(each(Lesson.all)), rng = random.new(0)
@@ -103,6 +104,43 @@ test "at any pace, each fan is soon drawn on its walkway's paving or at the plac
 
       // Those who have just set out may still be leaving the queue.
       expect astray.all(fan => is_at_place(world, puzzle.flow.network.walkways[id].from, dots[fan]))
+    }
+  }
+}
+
+// How many fans are drawn in each of the 24 blocks of seats.
+fn seated_by_block(world: World) -> List<Int> {
+  var counts = List.filled(24, 0)
+  dots = positions(world.fans)
+  for fan in world.day.crowd.queues[world.puzzle.flow.network.stadium()] {
+    seat = (dots[fan] - world.puzzle.town.stadium()) / stadium_radii
+    expect 0.52 < seat.length() < 0.9
+    counts[((seat.y.atan2(seat.x) / tau + 1) * 24).to_int_clamped(0, 48) % 24] += 1
+  }
+
+  counts
+}
+
+test "every block of seats fills alike, whichever stations the fans come from as the evening goes" {
+  set_time_limit(4m)
+  var puzzle = Puzzle(each(Lesson.all)), rng = random.new(each(0..2))
+  var world = World(puzzle)
+  town = puzzle.lesson.town()
+  stations = town.sites.count(site => site.kind == :station)
+  while world.day.crowd.on_trains() > 0 {
+    // Any of the stations may be cut off for a while, but not all of them.
+    puzzle = Puzzle(puzzle.lesson)
+    kept = rng.below(stations)
+    is_shut = List.filled_by(stations, station => station != kept and rng.chance(0.6))
+    for way in town.network.walkways.filter(it => is_shut.get(it.from) == true) {
+      close(edit puzzle, town.sites[way.from].name, town.sites[way.to].name)
+    }
+
+    world.follow(puzzle, Hand {})
+    world.step(1, 2000)
+    fair_share = world.day.inside() / 24
+    for count in seated_by_block(world) {
+      expect (count - fair_share).abs() <= 60 + fair_share / 20
     }
   }
 }
