@@ -2,6 +2,7 @@
 // so each one's cue is packed into a single number.
 import shading
 import ../rules/crowd { Crowd, Row, fan_count }
+import ./stands { Ushers }
 
 pub type Activity = on_train | waiting | walking | inside
 
@@ -9,8 +10,9 @@ pub type Origin = u32 where it < 4
 pub type Spot = u32 where it < 2048
 pub type Rank = u32 where it < 131_072
 
-// `origin` is the station that the fan came by. `spot` is a walkway if the fan is walking, and
-// otherwise a place. `rank` is the fan's position in its queue, or its step and its lane.
+// `origin` is the station that the fan came by. `spot` is a walkway if the fan is walking, a place
+// if it's waiting, and a section of the stands if it's inside. `rank` is the fan's position in its
+// queue, or its step and its lane.
 pub data Cue { activity: Activity, origin: Origin, spot: Spot, rank: Rank }
 
 const lanes_in_rank = 16
@@ -38,10 +40,18 @@ pub proof fn survives_packing(cue: Cue) { claim unpack(cue.pack()) == cue }
 
 pub fn for_crowd(crowd: Crowd) -> List<u32> {
   var words = List.filled(fan_count, u32(0))
+
+  // Those who are inside stay in the order that they came, so each gets the same section each time.
+  var ushers = Ushers(crowd.network.places.count(kind => kind == :station))
   for place, queue in crowd.queues {
-    activity: Activity = if crowd.network.places[place] == :stadium { :inside } else { :waiting }
+    is_inside = crowd.network.places[place] == :stadium
     for rank, fan in queue {
-      words[fan] = word_for(activity, crowd.origins[fan], place, rank)
+      origin = crowd.origins[fan]
+      words[fan] = if is_inside {
+        word_for(:inside, origin, ushers.show_in(origin), rank)
+      } else {
+        word_for(:waiting, origin, place, rank)
+      }
     }
   }
 

@@ -5,7 +5,7 @@ test "each fan's cue says where the crowd has it" {
   for _ in 0..14 { crowd.alight(1) }
   for _ in 0..5 { crowd.beat([1, 3]) }
   cues = for_crowd(crowd)[..15].map(unpack)
-  expect cues[0] == Cue { activity: :inside, origin: 1, spot: 6, rank: 0 }
+  expect cues[0] == Cue { activity: :inside, origin: 1, spot: 1, rank: 0 }
   expect cues[5] == Cue { activity: :waiting, origin: 1, spot: 2, rank: 3 }
   expect (cues[11].activity, cues[11].spot, cues[11].step(), cues[11].lane()) == (:walking, 1, 1, 2)
   expect cues[14].activity == :on_train

@@ -110,7 +110,7 @@ fn Dot.mill_about(edit self, place: Vec2, cue: Cue, tick: Tick) {
 
 // A fan goes round the concourse until it's behind its seat, and then straight down.
 fn Dot.find_seat(edit self, cue: Cue, tick: Tick) {
-  seat = stands.seat(F32(cue.rank) / fan_count, F32(cue.origin), tick.station_count, @quirk)
+  seat = stands.seat(F32(cue.rank) / fan_count, F32(cue.spot), tick.station_count, @quirk)
   here = if @is_in_town { (@at - tick.stadium) / stadium_radii } else { seat }
   pace = tick.beats * (0.012 + @quirk.y * 0.01)
   turn = here.cross(seat).atan2(here.dot(seat))

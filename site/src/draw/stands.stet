@@ -1,4 +1,5 @@
-// Where the seats are. Distances here are from the center spot, and the stadium's wall is at 1.
+// Where the seats are, and who sits where. Distances here are from the center spot, and the
+// stadium's wall is at 1.
 import math { tau }
 import shading { Vec2, abs, direction, floor, fract, mix, sqrt, step }
 
@@ -10,11 +11,37 @@ pub const block_count = 24.0
 pub const gangway = 0.7
 const gangway_width = 0.02
 
-// The stands fill from the front as `lateness` goes from 0 to 1. The stations take turns to have a
-// block, so their colors make stripes.
-pub fn seat(lateness: F32, station: F32, station_count: F32, quirk: Vec2) -> Vec2 {
-  choice = quirk.x * block_count / station_count
-  block = floor(choice) * station_count + station
+// A section may have this many more fans than another, which is too few to see.
+const longest_lead = 100
+
+// The stands have a section for each station, and `filled` counts the fans in each.
+pub type Ushers { filled: List<Int> }
+  // The sections fill alike, whichever stations the fans come from.
+  claim every count in @filled {
+    every other in @filled { count - other <= longest_lead }
+  }
+
+pub fn Ushers.new(station_count: Size) -> Ushers {
+  Ushers { filled: List.filled(station_count, 0) }
+}
+
+// Finds the next fan a section. It's its own station's, unless that's filling too fast.
+pub fn Ushers.show_in(edit self, station: Size) -> Size {
+  var emptiest = station
+  for section, count in @filled {
+    if count < @filled[emptiest] { emptiest = section }
+  }
+
+  chosen = if @filled[station] - @filled[emptiest] < longest_lead { station } else { emptiest }
+  @filled[chosen] += 1
+  chosen
+}
+
+// The stands fill from the front as `lateness` goes from 0 to 1. The sections take turns to have a
+// block, so the stations' colors make stripes.
+pub fn seat(lateness: F32, section: F32, section_count: F32, quirk: Vec2) -> Vec2 {
+  choice = quirk.x * block_count / section_count
+  block = floor(choice) * section_count + section
   angle = (block + mix(0.06, 0.94, fract(choice))) * tau / block_count
 
   // Some sit a few rows from where they should, and the ends of the range are folded back in.
