@@ -1,5 +1,7 @@
 # Reviews
 
+The three bugs below have been fixed, and a tap on a name now counts as its place. The owner settled the other questions as the page behaved, and README.md has those rules.
+
 ## 2027-01-08, after links were added (8a363a0)
 
 Two bugs, in a remark and in the layout. No wrong flow, sum, budget or link was found.
