@@ -14,12 +14,11 @@ const gangway_width = 0.02
 // A section may have this many more fans than another, which is too few to see.
 const longest_lead = 100
 
-// The stands have a section for each station, and `filled` counts the fans in each.
-pub type Ushers { filled: List<Int> }
+// The stands have a section for each station, and `filled` counts the fans in each. `fewest` is
+// what the emptiest had when they were last compared, which saves doing that for every fan.
+pub type Ushers { filled: List<Int>, fewest: Int = 0 }
   // The sections fill alike, whichever stations the fans come from.
-  claim every count in @filled {
-    every other in @filled { count - other <= longest_lead }
-  }
+  claim every count in @filled { @fewest <= count <= @fewest + longest_lead }
 
 pub fn Ushers.new(station_count: Size) -> Ushers {
   Ushers { filled: List.filled(station_count, 0) }
@@ -27,12 +26,15 @@ pub fn Ushers.new(station_count: Size) -> Ushers {
 
 // Finds the next fan a section. It's its own station's, unless that's filling too fast.
 pub fn Ushers.show_in(edit self, station: Size) -> Size {
-  var emptiest = station
-  for section, count in @filled {
-    if count < @filled[emptiest] { emptiest = section }
+  var chosen = station
+  if @filled[station] == @fewest + longest_lead {
+    for section, count in @filled {
+      if count < @filled[chosen] { chosen = section }
+    }
+
+    if @filled[chosen] > @fewest { (@fewest, chosen) = (@filled[chosen], station) }
   }
 
-  chosen = if @filled[station] - @filled[emptiest] < longest_lead { station } else { emptiest }
   @filled[chosen] += 1
   chosen
 }
