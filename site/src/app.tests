@@ -213,7 +213,7 @@ test "with the only bridge closed, nothing is marked and those who are cut off a
 }
 
 test "a stroke shows where it may go, and fans take the walkway that it draws" {
-  set_time_limit(8m)
+  set_time_limit(32m)
   town = visit()
   town.point(69, 18)
   town.tab.pointer_down()

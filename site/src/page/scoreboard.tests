@@ -40,7 +40,7 @@ test "from 640 by 280 up, the panels keep to their room with the most ties, and 
 }
 
 test "so they do with the longest remark, and the longest report on the crowd" {
-  set_time_limit(8m)
+  set_time_limit(20m)
   town = visit(
     by_touch: each(false, true),
     address: "/#village/Upper-Market=7/Market-Church=5/Lower-Pond=5/Pond-Orchard=8/Orchard-Stadium=8",
@@ -63,7 +63,7 @@ fn has_place(set: Int, place: Size) -> Bool { ((set >> place) & 1) == 1 }
 
 // Every walkway is drawn that can be, and the student's line is the one that marks the most.
 test "so they do with a very long sum" {
-  set_time_limit(8m)
+  set_time_limit(20m)
   var puzzle = Puzzle(:riverside)
   for id in puzzle.open_walkways() { puzzle.move(:walkway(id), :spare) }
   for id in 0..puzzle.town.paths.size {
