@@ -3,14 +3,14 @@ import random
 import shading { direction, vec2 }
 import test_tabs { TestColor, becomes_true, css, open_tab, wait }
 import ./adviser
-import ./colors {
+import ./draw/buildings
+import ./helpers/colors {
   is_amber, is_curb, is_grass, is_leaves, is_line, is_red, is_roof, is_violet, is_water,
 }
-import ./draw/buildings
+import ./helpers/visitor { Visit, expect_town_between_panels, fans_inside, number_in, visit }
 import ./lessons { Lesson, introduction }
 import ./puzzle { Puzzle }
 import ./town { stadium_radii }
-import ./visitor { Visit, expect_town_between_panels, fans_inside, number_in, visit }
 
 with test_tabs
 

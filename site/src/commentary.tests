@@ -1,9 +1,9 @@
 import random
+import ./helpers/evenings { under_way }
+import ./helpers/names { close, walkway }
+import ./helpers/student { play_at_random }
 import ./lessons { Lesson }
 import ./link
-import ./match_day { under_way }
-import ./names { close, walkway }
-import ./student { play_at_random }
 
 fn play(edit puzzle: Puzzle, from: Holder, to: Holder) -> Text {
   before = copy puzzle

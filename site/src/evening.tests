@@ -1,6 +1,6 @@
 // How an evening ends, as the page shows it.
 import test_tabs { becomes_true, css, wait }
-import ./visitor { Visit, fans_inside, visit }
+import ./helpers/visitor { Visit, fans_inside, visit }
 
 with test_tabs
 

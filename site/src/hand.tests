@@ -1,8 +1,8 @@
 import random
 import shading { vec2 }
+import ./helpers/names { place, walkway }
+import ./helpers/student { play_at_random }
 import ./lessons { Lesson }
-import ./names { place, walkway }
-import ./student { play_at_random }
 import ./town { lane_width }
 
 fn stroke(edit hand: Hand, puzzle: Puzzle, from: Vec2, to: Vec2) -> Move? {

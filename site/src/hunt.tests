@@ -1,5 +1,5 @@
 import ./commentary { describe_hunt }
-import ./names { close, place, walkway }
+import ./helpers/names { close, place, walkway }
 import ./puzzle { Puzzle }
 
 fn click(edit hunt: Hunt, puzzle: Puzzle, name: Str) -> Text {

@@ -1,10 +1,10 @@
 // A hunt, as the page shows it.
 import random
 import test_tabs { css, open_tab, wait }
-import ./colors { is_line, is_students_line }
+import ./helpers/colors { is_line, is_students_line }
+import ./helpers/visitor { Visit, expect_town_between_panels, fans_inside, number_in, visit }
 import ./puzzle { Puzzle }
 import ./rules/network { Holder }
-import ./visitor { Visit, expect_town_between_panels, fans_inside, number_in, visit }
 
 with test_tabs
 

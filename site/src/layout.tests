@@ -1,6 +1,6 @@
 import random
+import ./helpers/student { play_at_random }
 import ./lessons { Lesson }
-import ./student { play_at_random }
 
 fn are_apart(one: Patch, other: Patch) -> Bool {
   (gap, reach) = (one.middle - other.middle, (one.size + other.size) / 2)

@@ -1,6 +1,6 @@
 import random
-import ./names { close, walkway }
-import ./student { play_at_random }
+import ./helpers/names { close, walkway }
+import ./helpers/student { play_at_random }
 
 // The flow and the spare width.
 fn figures(ending: Str) -> (Int, Int)? {

@@ -5,6 +5,9 @@ import ./rules/endings { nobody_is_coming, waiting_cut_off }
 import ./rules/stewards { Stewards, spares_dead_ends }
 import ./rules/ways { has_way }
 
+// A town opens this many beats into the evening, so that there's already a crowd to see.
+pub const head_start = 1164.0
+
 // `partial` is how much of the next beat has gone by, and `arriving` is how many fans got in during
 // the last one.
 pub type MatchDay {

@@ -1,9 +1,10 @@
 import random
 import ./adviser
+import ./helpers/evenings { under_way }
+import ./helpers/models { has_room_ahead }
+import ./helpers/names { close, place, walkway }
+import ./helpers/student { play_at_random }
 import ./lessons { Lesson }
-import ./names { close, place, walkway }
-import ./rules/stewards { has_room_ahead }
-import ./student { play_at_random }
 
 test "each town's crowd arrives at its greatest flow, and all of it gets in" {
   puzzle = Puzzle(each(Lesson.all))
@@ -75,13 +76,6 @@ test "an old jam drains away, unless the flow fills every way on from it" {
     ways_in = puzzle.flow.network.walkways.filter(it => it.to == place)
     expect queue.size <= ways_in.sum(it => it.width)
   }
-}
-
-// The evening as a page that has just been loaded has it.
-pub fn under_way(puzzle: Puzzle) -> MatchDay {
-  var day = MatchDay(puzzle)
-  day.pass(1164)
-  day
 }
 
 test "the evening ends without the fans who are cut off, and goes on if a way is opened" {

@@ -1,9 +1,8 @@
 import random
 import ./adviser
-import ./geometry { meet_midway }
-import ./names { place, walkway }
-import ./rules/ties { expect_every_narrowest_line_once }
-import ./student { play_at_random }
+import ./helpers/models { expect_every_narrowest_line_once, meet_midway }
+import ./helpers/names { place, walkway }
+import ./helpers/student { play_at_random }
 
 fn draw(edit puzzle: Puzzle, from: Str, to: Str) {
   puzzle.move(:spare, :walkway(puzzle.walkway_to_draw(place(puzzle, from), place(puzzle, to))))

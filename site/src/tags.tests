@@ -1,6 +1,6 @@
+import ./helpers/evenings { under_way }
+import ./helpers/names { close, place, walkway }
 import ./lessons { Lesson }
-import ./match_day { under_way }
-import ./names { close, place, walkway }
 
 fn listed(day: MatchDay, puzzle: Puzzle) -> List<Text> {
   all_in(day, puzzle)

@@ -17,7 +17,7 @@ import ./draw/stadium { Stadium }
 import ./draw/walkways { Deck }
 import ./hand { Hand }
 import ./lens { Lens }
-import ./match_day { MatchDay }
+import ./match_day { MatchDay, head_start }
 import ./puzzle { Puzzle }
 import ./rules/crowd { has_adapted }
 import ./rules/line { Line }
@@ -25,8 +25,9 @@ import ./rules/line { Line }
 // A town that has no river has one here, far out of sight.
 const no_river = -1000.0
 
-// A town opens this many beats into the evening, so that there's already a crowd to see.
-const head_start = 1100.0
+// The dots find their places over the head start's last beats, which go by in these small steps.
+const settling_steps = 16
+const beats_a_step = 4.0
 
 // Once an evening is over, the match lasts this many seconds, and then the next evening begins.
 const match_seconds = 15.0
@@ -70,10 +71,8 @@ pub fn World.new(take puzzle: Puzzle) -> World {
   }
 
   world.ease(1)
-  world.move_crowd(head_start, 0)
-
-  // The dots find their places over these last beats.
-  for _ in 0..16 { world.move_crowd(4, 0) }
+  world.move_crowd(head_start - F32(settling_steps) * beats_a_step, 0)
+  for _ in 0..settling_steps { world.move_crowd(beats_a_step, 0) }
   world
 }
 

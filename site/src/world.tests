@@ -1,11 +1,17 @@
 import math { tau }
 import random
 import ./draw/fans { has_cues_for, positions }
+import ./helpers/evenings { under_way }
+import ./helpers/names { close, place, walkway }
+import ./helpers/student { play_at_random }
 import ./hunt { Hunt }
 import ./lessons { Lesson }
-import ./names { close, place, walkway }
-import ./student { play_at_random }
 import ./town { lane_width, plaza_radius, stadium_radii }
+
+test "a town opens on the evening that other tests take to be under way" {
+  puzzle = Puzzle(each(Lesson.all))
+  expect World(puzzle).day == under_way(puzzle)
+}
 
 test "the dots and the decks take on each change, even in a pause, and the evening goes on" {
   var puzzle = Puzzle(each(Lesson.all)), rng = random.new(0)

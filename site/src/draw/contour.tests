@@ -1,7 +1,7 @@
 import random
+import ../helpers/names
+import ../helpers/student { play_at_random }
 import ../lessons { Lesson }
-import ../names
-import ../student { play_at_random }
 
 // How many times the line crosses a path.
 fn crossings(path: Segment, slopes: [Slope], stadium: Vec2) -> Int {

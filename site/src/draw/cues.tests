@@ -1,4 +1,4 @@
-import ../rules/samples { network_of }
+import ../helpers/samples { network_of }
 
 test "each fan's cue says where the crowd has it" {
   var crowd = Crowd(network_of([(2, 6, 1), (1, 2, 3)]), [1, 2])

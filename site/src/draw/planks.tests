@@ -1,4 +1,4 @@
-import ../names { walkway }
+import ../helpers/names { walkway }
 
 test "a plank flies from where the width was to where it is" {
   before = Puzzle(:village)

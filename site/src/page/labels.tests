@@ -2,10 +2,10 @@ import shading { vec2 }
 import test_tabs { BoundingBox, css, wait }
 import ../draw/railways
 import ../hand { target_at }
+import ../helpers/names { close }
+import ../helpers/visitor { visit }
 import ../lessons { Lesson }
-import ../names { close }
 import ../puzzle { Puzzle }
-import ../visitor { visit }
 import ./toolbar { expect_buttons_to_fit }
 
 with test_tabs

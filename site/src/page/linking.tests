@@ -1,6 +1,6 @@
 import test_tabs { BrowserTab, css, open_tab, wait }
+import ../helpers/visitor { Visit, fans_inside, number_in, visit }
 import ../lessons { introduction }
-import ../visitor { Visit, fans_inside, number_in, visit }
 
 with test_tabs
 

@@ -1,8 +1,8 @@
 // What a click, a tap or a drag does on the words that lie over the town.
 import test_tabs { css }
+import ../helpers/visitor { Visit, number_in, visit }
 import ../lessons { Lesson }
 import ../puzzle { Puzzle }
-import ../visitor { Visit, number_in, visit }
 
 with test_tabs
 

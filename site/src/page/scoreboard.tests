@@ -2,11 +2,11 @@
 // words change. These tests fill them as full as they get, and see that the room is enough.
 import shading { Vec2, vec2 }
 import test_tabs { BrowserTab, css, open_tab, wait }
+import ../helpers/visitor { visit }
 import ../lens { Lens }
 import ../lessons { Lesson }
 import ../link
 import ../puzzle { Puzzle }
-import ../visitor { visit }
 
 with test_tabs
 

@@ -1,5 +1,5 @@
 import test_tabs { BrowserTab, css, open_blank_tab }
-import ../visitor { expect_town_between_panels }
+import ../helpers/visitor { expect_town_between_panels }
 
 with test_tabs
 

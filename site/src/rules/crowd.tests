@@ -1,4 +1,4 @@
-import ./samples { network_of }
+import ../helpers/samples { network_of }
 
 // Ten fans are at a station, with a wide walkway and then a narrow one ahead of them.
 fn ten_fans() -> Crowd {

@@ -1,7 +1,7 @@
 import graph
 import random
+import ../helpers/samples { Link, Place, network_of }
 import ./network { Width }
-import ./samples { Link, Place, network_of }
 
 test "the narrowest place needn't be at either end" {
   flow = Flow(network_of([(0, 2, 9), (1, 2, 9), (2, 3, 3), (2, 4, 2), (3, 6, 8), (4, 6, 8)]))

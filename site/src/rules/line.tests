@@ -1,4 +1,4 @@
-import ./samples { Link, network_of }
+import ../helpers/samples { Link, network_of }
 
 test "a line counts the width that leads out, and nothing for a backward or a closed walkway" {
   flow = Flow(network_of([(0, 2, 8), (2, 3, 2), (1, 3, 4), (3, 6, 7), (2, 6, 3), (3, 4, 0)]))

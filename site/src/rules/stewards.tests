@@ -1,9 +1,10 @@
 import random
+import ../helpers/models { has_room_ahead }
+import ../helpers/samples { Link, network_of }
+import ../helpers/student { play_at_random }
 import ../lessons { Lesson }
 import ../puzzle { Puzzle }
-import ../student { play_at_random }
 import ./network { Kind }
-import ./samples { Link, network_of }
 
 fn direct_for(edit crowd: Crowd, beats: Int) -> Stewards {
   stewards = Stewards(Flow(crowd.network), crowd.walking.map(rows => rows.size))
@@ -21,17 +22,6 @@ test "once the crowd settles, it arrives at exactly the greatest flow" (links: [
   before = crowd.queues[6].size
   _ = direct_for(edit crowd, 10)
   expect crowd.queues[6].size - before == 10 * Flow(crowd.network).total
-}
-
-// Whether there's a way to the stadium along walkways that the flow doesn't fill.
-pub fn has_room_ahead(flow: Flow, place: Size) -> Bool {
-  var roomy = List<(Int, Int)>()
-  for id, way in flow.network.walkways {
-    if flow.loads[id] < way.width { roomy.push((way.from, way.to)) }
-  }
-
-  ways = graph.Graph.from_edges(flow.network.places.size, roomy) else panic("a walkway has no end")
-  ways.reached([place])[flow.network.stadium()]
 }
 
 // Puts this many fans at each place, by letting them off trains as if it were a station.

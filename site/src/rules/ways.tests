@@ -1,5 +1,5 @@
 import graph
-import ./samples { Link, network_of }
+import ../helpers/samples { Link, network_of }
 
 test "a closed walkway, a loop and a walkway that leads the wrong way are no way out" {
   network =

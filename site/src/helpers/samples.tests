@@ -1,5 +1,5 @@
 // Small networks for tests. Places 0 and 1 are stations, and place 6 is the stadium.
-import ./network { Network, Walkway, Width }
+import ../rules/network { Network, Walkway, Width }
 
 pub type Place = Int where 0 <= it <= 6
 

@@ -1,7 +1,7 @@
 // A student who plays at random, for the tests that need towns in many positions.
 import random { Rng }
-import ./puzzle { Puzzle }
-import ./rules/network { Holder }
+import ../puzzle { Puzzle }
+import ../rules/network { Holder }
 
 // Tries this many moves, some of which are refused. They widen, narrow, close and draw walkways.
 pub fn play_at_random(edit puzzle: Puzzle, edit rng: Rng, tries: Int) {

@@ -1,8 +1,8 @@
 // Steps that the page's tests share. Places are given in the town's own paces.
 import shading { Vec2, vec2 }
 import test_tabs { BrowserTab, TestColor, css, open_blank_tab, wait }
-import ./lens { Lens }
-import ./lessons { Lesson }
+import ../lens { Lens }
+import ../lessons { Lesson }
 
 pub data Visit { tab: BrowserTab, lens: Lens }
 

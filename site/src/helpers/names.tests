@@ -1,5 +1,5 @@
 // Lets tests pick out places and walkways by name.
-import ./puzzle { Puzzle }
+import ../puzzle { Puzzle }
 
 pub fn place(puzzle: Puzzle, name: Str) -> Size {
   puzzle.town.sites.find_where(site => site.name == name) else panic("no such place")
