@@ -128,15 +128,3 @@ pub fn Visit.tags(self) -> List<Text> { @tab.texts(css(".tag")) }
 pub fn Visit.tag_at(self, place: Str) -> Text? {
   @tab.texts(css(".tag[aria-label='At {place}']")).first()
 }
-
-pub fn expect_town_between_panels(tab: BrowserTab, lesson: Lesson, width: Int, height: Int) {
-  tab.resize(width, height)
-  lens = Lens(lesson.town(), vec2(F32(width), F32(height)))
-  above = tab.bounding_boxes(css("header > *"))
-  below = tab.bounding_boxes(css("footer > *"))
-  for site in lesson.town().sites {
-    y = F64(lens.to_window(site.at).y)
-    is_clear = above.all(box => box.y + box.height < y) and below.all(box => y < box.y)
-    expect (width, height, is_clear) == (width, height, true)
-  }
-}

@@ -6,7 +6,6 @@ import ../helpers/names { close }
 import ../helpers/visitor { visit }
 import ../lessons { Lesson }
 import ../puzzle { Puzzle }
-import ./toolbar { expect_buttons_to_fit }
 
 with test_tabs
 
@@ -146,32 +145,5 @@ test "as they're really laid out on a phone, names cover no train, label, panel 
       if lesson == :village { expect tab.texts(css(".unnamed")) == ["Stadium"] }
       tab.click("Find the line")
     }
-  }
-}
-
-// The panels' own boxes take in their shade.
-test "on a phone that's held sideways, every label and name is clear of the panels and their shade" {
-  set_time_limit(8m)
-  (width, height) = each((640, 280), (667, 375), (740, 280), (740, 360), (844, 390))
-  tab = visit(width, height, by_touch: true).tab
-  tab.tap("Pause")
-  for _ in 0..2 {
-    for lesson in Lesson.all {
-      tab.tap(lesson.title)
-      panels = tab.bounding_boxes(css("header, footer, header p, footer p"))
-      words = tab.bounding_boxes(css(".walkway, .place:not(.unnamed)"))
-      expect (lesson, words.count(word => panels.any(it => it.overlaps(word)))) == (lesson, 0)
-
-      sum = tab.bounding_boxes(css(".equation > *"))
-      others = tab.bounding_boxes(css("[role=tab], .attendance p, .sum .caption"))
-      for part in sum {
-        expect 0.0 <= part.x <= F64(width) - part.width and part.y >= 0.0
-        expect (sum + others).count(it => it.overlaps(part)) == 1
-      }
-
-      expect_buttons_to_fit(tab, width, height)
-    }
-
-    tab.tap("Find the line")
   }
 }

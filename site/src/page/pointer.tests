@@ -1,10 +1,25 @@
-// What a click, a tap or a drag does on the words that lie over the town.
+// What a click, a tap or a drag does on the spare pile, and on the words that lie over the town.
+import shading { vec2 }
 import test_tabs { css }
 import ../helpers/visitor { Visit, number_in, visit }
 import ../lessons { Lesson }
 import ../puzzle { Puzzle }
 
 with test_tabs
+
+test "width can be dragged from the spare pile, and a right click gives it back" {
+  set_time_limit(8m)
+  town = visit()
+  pile = town.tab.bounding_box(css("#spare-pile"))
+  start = town.lens.to_town(vec2(F32(pile.x) + 10, F32(pile.y) + 10))
+  town.drag((start.x, start.y), (53.5, 39))
+  expect (town.equation(), town.budget()) == ("4+2+4+3+2+3=18", "3 spare + 124 built = 127")
+
+  // A right click lands in the middle of the canvas, where this town has a walkway.
+  town.tab.click("Wrong Way")
+  town.tab.right_click(css("canvas"))
+  expect town.budget() == "3 spare + 114 built = 117"
+}
 
 fn middle_of(town: Visit, label: Str) -> (F64, F64) {
   box = town.tab.bounding_box(label)

@@ -1,88 +1,88 @@
-// The lens leaves room for the panels without measuring them, so that the town keeps still as their
-// words change. These tests fill them as full as they get, and see that the room is enough.
-import shading { Vec2, vec2 }
-import test_tabs { BrowserTab, css, open_tab, wait }
-import ../helpers/visitor { visit }
-import ../lens { Lens }
-import ../lessons { Lesson }
-import ../link
-import ../puzzle { Puzzle }
+// The scoreboard's numbers. How it fits the window is in panels.tests.
+import test_tabs { css, open_tab, wait }
+import ../helpers/visitor { fans_inside, number_in, visit }
 
 with test_tabs
 
-// These are on both sides of each change of layout.
-fn expect_panels_in_their_room(tab: BrowserTab) {
-  for width in [640, 720, 721, 839, 840, 901, 1000, 1001, 1101, 1201, 1399, 1400] {
-    for height in [280, 359, 360, 500, 501, 900] {
-      tab.resize(width, height)
-      lens = Lens(Lesson.riverside.town(), vec2(F32(width), F32(height)))
-      for box in tab.bounding_boxes(css("header, footer, header p, footer p, .equation > *")) {
-        is_clear = [box.y + 0.1, box.y + box.height - 0.1].all(
-          y => not lens.is_between_panels(vec2(F32(box.x), F32(y)), Vec2.zero())
-        )
-        is_on_screen = 0.0 <= box.x <= F64(width) - box.width
-        expect (width, height, is_clear, is_on_screen) == (width, height, true, true)
+test "the scoreboard adds up the line, and counts the crowd in at that rate" {
+  set_time_limit(8m)
+  tab = visit().tab
+  expect tab.texts(css(".equation > *")).join("") == "4+2+3+3+2+3=17"
+  expect tab.texts(css(".walkway.marked")) == ["3", "3", "3", "2", "2", "4"]
+  expect tab.count(css(".walkway")) == 26
+  expect tab.texts(css(".goal")) == ["Goal 23"]
+  expect tab.texts(css(".budget p")) == ["4 spare + 123 built = 127"]
+  expect tab.texts(css(".arriving")) == ["17 got in"]
+
+  tab.click("Pause")
+  before = fans_inside(tab)
+  wait(1s)
+  expect fans_inside(tab) == before
+  tab.click("Slow")
+  wait(2s)
+  expect fans_inside(tab) == before + 4 * 17
+
+  tab.click("Village")
+  expect tab.texts(css(".equation > *")).join("") == "3+2+4=9"
+  expect tab.texts(css(".walkway")) == ["5/8", "4", "2", "3", "6/7", "3/5", "6/9"]
+}
+
+test "the scoreboard says why twelve got in, when the bridge has been narrowed to eleven" {
+  set_time_limit(8m)
+  town = visit().go_to(:one_bridge)
+  wait(400ms)
+  town.tab.press_in("Quay to Statue", "-")
+  wait(2s)
+  expect (town.equation(), town.tab.texts(css(".arriving"))[0]) == ("11=11", "12 got in")
+  expect town.tab.has_text(css(".attendance"), "from a backlog")
+}
+
+test "as the widths go down and up, a backlog is named just while arrivals are over the flow" {
+  set_time_limit(8m)
+  tab = visit().go_to(:village).tab
+  tab.click("Fast")
+  var signs = Set<Int>()
+  for key in ["-", "+"] {
+    for name in ["Lower to Pond", "Market to Church", "Market to Pond"] {
+      wait(200ms)
+      tab.press_in(name, key)
+      for _ in 0..8 {
+        wait(200ms)
+        excess = number_in(tab, ".arriving") - number_in(tab, ".equation strong")
+        expect tab.has_text(css(".attendance"), "from a backlog") == (excess > 0)
+        signs.add(excess.clamp(-1, 1))
       }
     }
   }
+
+  expect signs.size == 3
 }
 
-test "from 640 by 280 up, the panels keep to their room with the most ties, and the goal met" {
-  set_time_limit(4m)
-  tab = open_tab("/#ring")
+test "with the only bridge closed, nothing is marked and those who are cut off are counted" {
+  set_time_limit(8m)
+  town = visit().go_to(:one_bridge)
+  expect town.tab.count(css(".attendance em")) == 0
+  town.tab.click("Fast")
+  wait(400ms)
+  for _ in 0..12 { town.tab.press_in("Quay to Statue", "-") }
+  expect town.remark() == "There's no way through to the stadium, so everyone waits."
+  expect town.budget() == "18 spare + 77 built = 95"
+  expect town.tab.count(css(".walkway.marked")) == 0
+  expect town.once_settled() == ("0", "0 got in")
+  expect town.tab.texts(css(".attendance em")) is [count] and count.contains("cut off")
+}
+
+test "the scoreboard says how many lines tie, only where more than one does" {
+  tab = open_tab("/")
+  tab.click("The Ring")
+  expect tab.count(css(".ties")) == 0
   for _ in 0..2 {
     tab.click("Show me")
     wait(5m)
   }
 
-  expect tab.texts(css(".ties, .goal")) == ["1,024 lines tie", "Goal 27 met"]
-  expect_panels_in_their_room(tab)
-}
-
-test "so they do with the longest remark, and the longest report on the crowd" {
-  set_time_limit(20m)
-  town = visit(
-    by_touch: each(false, true),
-    address: "/#village/Upper-Market=7/Market-Church=5/Lower-Pond=5/Pond-Orchard=8/Orchard-Stadium=8",
-  )
-  town.tab.click("Pause")
-  town.tab.click("Find the line")
-  town.tab.press_in("Pond", "enter")
-  town.tab.press_in("Lower to Pond", "+")
-  expect town.remark().starts_with("That's the goal: 13 a beat, on the same budget! Your line")
-  expect_panels_in_their_room(town.tab)
-
-  town.tab.click("Find the line")
-  town.close("Lower to Pond")
-  wait(400ms)
-  expect ["cut off", "backlog"].all(words => town.tab.has_text(css(".attendance"), words))
-  expect_panels_in_their_room(town.tab)
-}
-
-fn has_place(set: Int, place: Size) -> Bool { ((set >> place) & 1) == 1 }
-
-// Every walkway is drawn that can be, and the student's line is the one that marks the most.
-test "so they do with a very long sum" {
-  set_time_limit(20m)
-  var puzzle = Puzzle(:riverside)
-  for id in puzzle.open_walkways() { puzzle.move(:walkway(id), :spare) }
-  for id in 0..puzzle.town.paths.size {
-    puzzle.move(:spare, :walkway(id)) catch _ { continue }
-  }
-
-  open = puzzle.flow.network.walkways.filter(it => it.width > 0)
-  stations = 0b111
-  behind = List
-      .filled_by(1 << 14, plazas => (plazas << 3) | stations)
-      .max_by(set => open.count(it => has_place(set, it.from) and not has_place(set, it.to)))
-    else panic("there's no line")
-
-  tab = visit(by_touch: true, address: "/#{link.ending_for(puzzle)}").tab
-  for button in ["Pause", "Find the line"] { tab.click(button) }
-  for place, site in puzzle.town.sites {
-    if site.kind == :junction and has_place(behind, place) { tab.press_in(site.name, "enter") }
-  }
-
-  expect tab.count(css(".equation b")) == 16
-  expect_panels_in_their_room(tab)
+  expect tab.is_visible("The adviser can't get past 44 a beat from here.")
+  expect tab.texts(css(".ties")) == ["1,024 lines tie"]
+  tab.click("Village")
+  expect tab.count(css(".ties")) == 0
 }

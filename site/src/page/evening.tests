@@ -1,8 +1,27 @@
 // How an evening ends, as the page shows it.
 import test_tabs { becomes_true, css, wait }
-import ./helpers/visitor { Visit, fans_inside, visit }
+import ../helpers/colors { is_amber, is_red }
+import ../helpers/visitor { Visit, fans_inside, visit }
 
 with test_tabs
+
+test "the stadium fills, there are fireworks, and the next evening begins" {
+  set_time_limit(8m)
+  town = visit()
+  town.tab.click("Fast")
+  expect becomes_true(40s, () => fans_inside(town.tab) == 80_000)
+  expect town.remark().starts_with("Full house!")
+  wait(400ms)
+  town.look()
+  expect town.colors_along((160, 61.5), (170, 61)).any(is_red)
+  expect not town.colors_along((22, 11.8), (34, 10)).any(is_amber)
+
+  // The second rocket bursts in green, over the park to the north.
+  expect town.colors_along((172, 16), (181, 16)).any(it => it.g > 150 and it.g > it.b + 30)
+
+  wait(15s)
+  expect fans_inside(town.tab) == 0
+}
 
 // The village without Lower's walkway, just as its evening ends.
 fn at_kick_off() -> Visit {

@@ -1,10 +1,10 @@
 // A hunt, as the page shows it.
 import random
 import test_tabs { css, open_tab, wait }
-import ./helpers/colors { is_line, is_students_line }
-import ./helpers/visitor { Visit, expect_town_between_panels, fans_inside, number_in, visit }
-import ./puzzle { Puzzle }
-import ./rules/network { Holder }
+import ../helpers/colors { is_line, is_students_line }
+import ../helpers/visitor { Visit, fans_inside, number_in, visit }
+import ../puzzle { Puzzle }
+import ../rules/network { Holder }
 
 with test_tabs
 
@@ -229,30 +229,6 @@ test "on a phone, taps move plazas, and a drag draws a walkway and moves neither
   expect town.tab.texts("Church to Orchard") is [label] and label.ends_with("/1")
   expect town.budget() == "2 spare + 39 built = 41"
   expect town.tab.texts(css(".behind")) == ["Upper", "Lower", "Market"]
-}
-
-test "with a long sum and a large pile, a small window still has room for every button" {
-  set_time_limit(8m)
-  town = visit().pause_at(:riverside)
-  tab = town.tab
-  for walkway in ["Quay to Statue", "Mill to Chapel"] { town.close(walkway) }
-  tab.click("Find the line")
-  for place in ["Market", "Fountain", "Tannery", "Chapel", "Statue", "Boathouse", "Terrace"] {
-    tab.press_in(place, "enter")
-  }
-
-  expect tab.count(css(".equation b")) == 12
-  for (width, height) in [(360, 740), (568, 320), (667, 375), (730, 500), (901, 600), (1101, 600)] {
-    tab.resize(width, height)
-    wait(600ms)
-    boxes = tab.bounding_boxes(css("footer button, .budget p, .planks i, .remark"))
-    for box in boxes {
-      expect (width, boxes.count(it => it.overlaps(box))) == (width, 1)
-      expect 0.0 <= box.x <= F64(width) - box.width
-    }
-
-    expect_town_between_panels(tab, :riverside, width, height)
-  }
 }
 
 test "the help explains hunts and ties, and lists the key" {
