@@ -4,29 +4,39 @@ import test_tabs { BrowserTab, TestColor, css, open_blank_tab, wait }
 import ../lens { Lens }
 import ../lessons { Lesson }
 
-pub data Visit { tab: BrowserTab, lens: Lens }
+// `lesson` is the town that the steps aim at. It's Riverside until `go_to` says otherwise.
+pub data Visit { tab: BrowserTab, lesson: Lesson, lens: Lens }
 
-// A GPU that's done in software is slow, so frames are few, and only drawn when a test looks.
+fn aimed_at(tab: BrowserTab, lesson: Lesson, window: Vec2) -> Visit {
+  Visit { tab, lesson, lens: Lens(lesson.town(), window) }
+}
+
+// A GPU that's done in software is slow, so frames are few, and only drawn when a test looks. With
+// no GPU at all, the page has just its panels.
 pub fn visit(
   width: Int = 1000,
   height: Int = 600,
   by_touch: Bool = false,
   address: Str = "/",
+  has_gpu: Bool = true,
 ) -> Visit {
   tab = open_blank_tab()
-  tab.add_gpu()
+  if has_gpu {
+    tab.add_gpu()
+    tab.set_frame_rate(5)
+    tab.set_gpu_drawing(false)
+  }
+
   if by_touch { tab.add_touch_screen() }
   tab.resize(width, height)
-  tab.set_frame_rate(5)
-  tab.set_gpu_drawing(false)
   tab.visit(address)
   wait(600ms)
-  Visit { tab, lens: Lens(Lesson.riverside.town(), vec2(F32(width), F32(height))) }
+  aimed_at(tab, :riverside, vec2(F32(width), F32(height)))
 }
 
 pub fn Visit.go_to(self, lesson: Lesson) -> Visit {
   @tab.click(lesson.title)
-  Visit { tab: @tab, lens: Lens(lesson.town(), @lens.window) }
+  aimed_at(@tab, lesson, @lens.window)
 }
 
 // An address that differs only in its ending doesn't load the page again.
@@ -72,6 +82,12 @@ pub fn Visit.drag(self, from: (F32, F32), to: (F32, F32)) {
 
 pub fn Visit.equation(self) -> Text { @tab.texts(css(".equation > *")).join("") }
 
+// What the sum comes to. That's the flow, except in a hunt.
+pub fn Visit.total(self) -> Int { number_in(@tab, ".equation strong") }
+
+// The words beside a hunt's sum, such as "Flow 9".
+pub fn Visit.flow_badge(self) -> List<Text> { @tab.texts(css(".flow-rate")) }
+
 // The line's sum and the arrivals, after 480 beats at the fast pace.
 pub fn Visit.once_settled(self) -> (Text, Text) {
   wait(3s)
@@ -104,22 +120,27 @@ pub fn Visit.draw(self, from: Str, to: Str) {
   for place in [from, to] { @tab.press_in(place, "enter") }
 }
 
-pub fn Visit.click_on(self, lesson: Lesson, place: Str) {
-  at = position_of(lesson, place)
+pub fn Visit.click_on(self, place: Str) {
+  at = @position_of(place)
   @drag((at.x, at.y), (at.x, at.y))
 }
 
-// Puts a finger down on one place and lifts it at another, which is a tap if they're the same.
-pub fn Visit.touch(self, lesson: Lesson, from: Str, to: Str) {
-  (start, end) =
-    (@lens.to_window(position_of(lesson, from)), @lens.to_window(position_of(lesson, to)))
-  @tab.finger_down(css("canvas"), F64(start.x), F64(start.y))
-  if from != to { @tab.finger_move(css("canvas"), F64(end.x), F64(end.y)) }
+// Puts a finger down on one pixel and lifts it at another, which is a tap if they're the same.
+pub fn Visit.swipe(self, from: Vec2, to: Vec2) {
+  @tab.finger_down(css("canvas"), F64(from.x), F64(from.y))
+  if from != to { @tab.finger_move(css("canvas"), F64(to.x), F64(to.y)) }
   @tab.finger_up()
 }
 
-fn position_of(lesson: Lesson, place: Str) -> Vec2 {
-  site = lesson.town().sites.first_where(it => it.name == place) else panic("no such place")
+pub fn Visit.tap_at(self, pixel: Vec2) { @swipe(pixel, pixel) }
+
+// Swipes from the middle of one place to the middle of another.
+pub fn Visit.touch(self, from: Str, to: Str) {
+  @swipe(@lens.to_window(@position_of(from)), @lens.to_window(@position_of(to)))
+}
+
+fn Visit.position_of(self, place: Str) -> Vec2 {
+  site = @lesson.town().sites.first_where(it => it.name == place) else panic("no such place")
   site.at
 }
 

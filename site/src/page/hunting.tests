@@ -2,7 +2,7 @@
 import random
 import test_tabs { css, open_tab, wait }
 import ../helpers/colors { is_line, is_students_line }
-import ../helpers/visitor { Visit, fans_inside, number_in, visit }
+import ../helpers/visitor { fans_inside, visit }
 import ../puzzle { Puzzle }
 import ../rules/network { Holder }
 
@@ -14,8 +14,6 @@ fn found(count: Int, ties: Int) -> Text {
   "That's a narrowest line! You've found {count} of {ties}."
 }
 
-fn flow_of(town: Visit) -> List<Text> { town.tab.texts(css(".flow-rate")) }
-
 test "clicks move plazas across the student's line, and change nothing else" {
   set_time_limit(8m)
   town = visit().pause_at(:village)
@@ -23,21 +21,21 @@ test "clicks move plazas across the student's line, and change nothing else" {
   before = (fans_inside(tab), town.beats())
   tab.click("Find the line")
   expect town.remark().starts_with("Click or tap a plaza")
-  expect (town.equation(), flow_of(town)) == ("8+4=12", ["Flow 9"])
+  expect (town.equation(), town.flow_badge()) == ("8+4=12", ["Flow 9"])
   expect tab.texts(css(".walkway")) == ["5/8", "4/4", "2/2", "3/3", "6/7", "3/5", "6/9"]
   expect tab.count(css(".marked")) == 0 and tab.texts(css(".counted")) == ["5/8", "4/4"]
   expect tab.attribute("Market to Church", "aria-description") == "Carries 3 of 3"
 
-  town.click_on(:village, "Pond")
+  town.click_on("Pond")
   expect town.equation() == "8+7=15" and tab.name_of(css(".backward")) == "Market to Pond"
   expect town.remark() == "Your line crosses 15: the flow of 9, plus 4 unused, plus 2 coming back."
   expect tab.texts(css(".behind")) == ["Upper", "Lower", "Pond"]
-  town.click_on(:village, "Market")
+  town.click_on("Market")
   expect town.remark() == "Your line crosses 10: the flow of 9, plus 1 unused, plus 0 coming back."
-  town.click_on(:village, "Pond")
+  town.click_on("Pond")
   expect (town.equation(), town.remark()) == ("3+2+4=9", found(1, 1))
   for place in ["Upper", "Stadium"] {
-    town.click_on(:village, place)
+    town.click_on(place)
     expect (town.equation(), town.remark()) == ("3+2+4=9", stay_put)
   }
 
@@ -81,7 +79,7 @@ test "the finds are counted, until the widths change by a move, an undo or a fre
   tab.click("Find the line")
   expect town.remark() == found(1, 5) and tab.count(css(".ties")) == 0
   for (place, count) in [("Market", 2), ("Pond", 3), ("Pond", 3), ("Church", 4), ("Pond", 5)] {
-    town.click_on(:village, place)
+    town.click_on(place)
     expect town.remark() == found(count, 5)
   }
 
@@ -109,12 +107,12 @@ test "a place keeps its cut off tag, and with no way through the line is a narro
   wait(200ms)
   expect town.tag_at("Church") == tag and tag.ends_with("cut off")
   for place in ["Market", "Church"] {
-    town.click_on(:village, place)
+    town.click_on(place)
     expect (town.equation(), town.remark()) == ("2+4=6", found(1, 1))
   }
 
   for walkway in ["Lower to Pond", "Market to Pond"] { town.close(walkway) }
-  expect (town.equation(), flow_of(town), town.remark()) == ("0", ["Flow 0"], found(1, 1))
+  expect (town.equation(), town.flow_badge(), town.remark()) == ("0", ["Flow 0"], found(1, 1))
 }
 
 test "a backlog's tag goes in a hunt, and the hunt goes on unspoiled in another town" {
@@ -132,7 +130,7 @@ test "a backlog's tag goes in a hunt, and the hunt goes on unspoiled in another 
   }
 
   next = town.go_to(:wrong_way)
-  expect next.equation().ends_with("=21") and flow_of(next) == ["Flow 16"]
+  expect next.equation().ends_with("=21") and next.flow_badge() == ["Flow 16"]
   expect next.remark().starts_with("Click or tap a plaza") and next.tab.count(css(".marked")) == 0
 
   // This is the town's first frame.
@@ -142,9 +140,7 @@ test "a backlog's tag goes in a hunt, and the hunt goes on unspoiled in another 
   expect next.colors_along((25, 12), (33, 12)).any(is_students_line)
   expect not next.colors_along((60, 24.5), (60, 26.5)).any(is_line)
 
-  for place in ["Tower", "Library", "Museum", "Forge", "Brewery"] {
-    next.click_on(:wrong_way, place)
-  }
+  for place in ["Tower", "Library", "Museum", "Forge", "Brewery"] { next.click_on(place) }
 
   expect (next.equation(), next.remark()) == ("4+2+3+3+4=16", found(1, 1))
   expect next.tab.count(css(".backward")) == 3
@@ -214,18 +210,18 @@ test "on a phone, taps move plazas, and a drag draws a walkway and moves neither
   town = visit(390, 800, by_touch: true).pause_at(:village)
   town.tab.tap("Find the line")
   for (place, sum) in [("Pond", "8+7=15"), ("Market", "3+7=10"), ("Pond", "3+2+4=9")] {
-    town.touch(:village, place, place)
+    town.touch(place, place)
     expect town.equation() == sum
   }
 
   expect town.remark() == found(1, 1)
   for place in ["Upper", "Stadium"] {
-    town.touch(:village, place, place)
+    town.touch(place, place)
     expect town.remark() == stay_put
   }
 
   expect town.tab.is_disabled("Undo") and town.budget() == "3 spare + 38 built = 41"
-  town.touch(:village, "Church", "Orchard")
+  town.touch("Church", "Orchard")
   expect town.tab.texts("Church to Orchard") is [label] and label.ends_with("/1")
   expect town.budget() == "2 spare + 39 built = 41"
   expect town.tab.texts(css(".behind")) == ["Upper", "Lower", "Market"]
@@ -287,9 +283,9 @@ test "through any run of hunts, sides and moves, the widths are as they'd be wit
     sum = network.walkways
       .filter(it => is_behind[it.from] and not is_behind[it.to])
       .sum(it => it.width)
-    expect number_in(tab, ".equation strong") == sum
+    expect town.total() == sum
     expect tab.texts(css(".equation b")).sum(it => it.to_int() else panic("no width")) == sum
-    expect flow_of(town) == ["Flow {puzzle.flow.total}"]
+    expect town.flow_badge() == ["Flow {puzzle.flow.total}"]
   }
 
   wait(400ms)

@@ -1,5 +1,5 @@
 import test_tabs { BrowserTab, css, open_tab, wait }
-import ../helpers/visitor { Visit, fans_inside, number_in, visit }
+import ../helpers/visitor { Visit, fans_inside, visit }
 import ../lessons { introduction }
 
 with test_tabs
@@ -18,8 +18,6 @@ const unusable: List<Text> = [
 
 fn town_of(town: Visit) -> Text { town.tab.texts(css("[role=tab][aria-selected=true]"))[0] }
 
-fn flow_of(town: Visit) -> Int { number_in(town.tab, ".equation strong") }
-
 test "a link opens a town with nothing to undo, and opens it again after a reload" {
   set_time_limit(8m)
   address = "/#village/Market-Church=5/Market-Pond=3"
@@ -30,11 +28,11 @@ test "a link opens a town with nothing to undo, and opens it again after a reloa
   expect town.remark() == "Opened from a link, at 12 a beat." and town.tab.is_disabled("Undo")
 
   town.tab.click("Start over")
-  expect (flow_of(town), town.budget()) == (9, "3 spare + 38 built = 41")
+  expect (town.total(), town.budget()) == (9, "3 spare + 38 built = 41")
   for button in ["The Ring", "Show me", "How to play", "Close"] { town.tab.click(button) }
   expect town_of(town) == "The Ring" and town.tab.address() == address
   town.tab.reload()
-  expect (town_of(town), flow_of(town)) == ("Village", 12)
+  expect (town_of(town), town.total()) == ("Village", 12)
 }
 
 test "capitals and the order of the walkways don't matter, nor a character that has been escaped" {
@@ -69,12 +67,12 @@ test "pasting a link that can't be used changes nothing but the remark" {
     for _ in 0..2 { town.tab.press("l") }
     town.paste(ending)
     wait(400ms)
-    expect (town.remark(), town_of(town), flow_of(town)) == (cant_open, "Riverside", 18)
+    expect (town.remark(), town_of(town), town.total()) == (cant_open, "Riverside", 18)
     expect (fans_inside(town.tab), town.beats()) == crowd
   }
 
   town.tab.click("Undo")
-  expect flow_of(town) == 17
+  expect town.total() == 17
 }
 
 test "loading a link that can't be used gives Riverside as it begins" {
@@ -98,7 +96,7 @@ test "a link that's pasted in a hunt begins a new one" {
   town = visit().pause_at(:village)
   town.tab.press_in("Lower to Pond", "-")
   town.tab.click("Find the line")
-  town.click_on(:village, "Market")
+  town.click_on("Market")
   town.paste("village/Market-Church=4")
   expect town.tab.texts("Lower to Pond") == ["4/4"] and town.tab.is_disabled("Undo")
   expect town.tab.texts(css(".flow-rate, .budget b")) == ["Flow 10", "2 spare"]

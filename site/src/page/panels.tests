@@ -3,7 +3,7 @@
 // The lens leaves room for the panels without measuring them, so that the town keeps still as their
 // words change. These tests fill them as full as they get, and see that the room is enough.
 import shading { Vec2, vec2 }
-import test_tabs { BrowserTab, css, open_blank_tab, open_tab, wait }
+import test_tabs { BrowserTab, css, open_tab, wait }
 import ../helpers/visitor { visit }
 import ../lens { Lens }
 import ../lessons { Lesson }
@@ -11,13 +11,6 @@ import ../link
 import ../puzzle { Puzzle }
 
 with test_tabs
-
-fn open_by_touch(address: Str) -> BrowserTab {
-  tab = open_blank_tab()
-  tab.add_touch_screen()
-  tab.visit(address)
-  tab
-}
 
 fn expect_town_between_panels(tab: BrowserTab, lesson: Lesson, width: Int, height: Int) {
   tab.resize(width, height)
@@ -195,7 +188,8 @@ test "so they do with a very long sum" {
 // The second address has a large pile of spare width, and the third has none.
 test "on a phone, every button and tab is on the screen and clear of the rest, also in a hunt" {
   set_time_limit(4m)
-  tab = open_by_touch(each("/", "/#riverside/Quay-Statue=0/Mill-Chapel=0", "/#ring"))
+  address = each("/", "/#riverside/Quay-Statue=0/Mill-Chapel=0", "/#ring")
+  tab = visit(by_touch: true, address: address, has_gpu: false).tab
   for _ in 0..2 {
     for (width, height) in [(320, 640), (360, 740), (390, 800), (412, 860)] {
       expect_buttons_to_fit(tab, width, height)
@@ -207,7 +201,8 @@ test "on a phone, every button and tab is on the screen and clear of the rest, a
 
 test "so they are on each wider touch screen, on both sides of each change of layout" {
   set_time_limit(4m)
-  tab = open_by_touch(each("/", "/#riverside/Quay-Statue=0/Mill-Chapel=0"))
+  address = each("/", "/#riverside/Quay-Statue=0/Mill-Chapel=0")
+  tab = visit(by_touch: true, address: address, has_gpu: false).tab
   for width in [
     359, 480, 481, 559, 560, 568, 667, 720, 721, 844, 900, 901, 1100, 1101, 1200, 1201,
   ] {

@@ -1,7 +1,7 @@
 // What a click, a tap or a drag does on the spare pile, and on the words that lie over the town.
-import shading { vec2 }
+import shading { Vec2, vec2 }
 import test_tabs { css }
-import ../helpers/visitor { Visit, number_in, visit }
+import ../helpers/visitor { Visit, visit }
 import ../lessons { Lesson }
 import ../puzzle { Puzzle }
 
@@ -21,17 +21,12 @@ test "width can be dragged from the spare pile, and a right click gives it back"
   expect town.budget() == "3 spare + 114 built = 117"
 }
 
-fn middle_of(town: Visit, label: Str) -> (F64, F64) {
+fn middle_of(town: Visit, label: Str) -> Vec2 {
   box = town.tab.bounding_box(label)
-  (box.x + box.width / 2.0, box.y + box.height / 2.0)
+  vec2(F32(box.x + box.width / 2.0), F32(box.y + box.height / 2.0))
 }
 
-fn tap_at(town: Visit, at: (F64, F64)) {
-  town.tab.finger_down(css("canvas"), at.0, at.1)
-  town.tab.finger_up()
-}
-
-fn tap_on(town: Visit, label: Str) { tap_at(town, middle_of(town, label)) }
+fn tap_on(town: Visit, label: Str) { town.tap_at(middle_of(town, label)) }
 
 test "in a hunt, a tap on a name moves its plaza, and one on a label widens its walkway" {
   set_time_limit(8m)
@@ -41,7 +36,7 @@ test "in a hunt, a tap on a name moves its plaza, and one on a label widens its 
   expect town.remark() == "Your line crosses 26: the flow of 17, plus 9 unused, plus 0 coming back."
   expect town.budget() == "4 spare + 123 built = 127" and town.tab.is_disabled("Undo")
   tap_on(town, "Market")
-  expect number_in(town.tab, ".equation strong") == 30
+  expect town.total() == 30
   tap_on(town, "North")
   expect town.remark() == "The stations stay behind your line, and the stadium beyond it."
   tap_on(town, "Central to Market")
@@ -52,10 +47,7 @@ test "in a hunt, a tap on a name moves its plaza, and one on a label widens its 
 test "a walkway is drawn by a drag from one name to another, or by a tap on each" {
   set_time_limit(8m)
   town = visit(390, 800, by_touch: true).pause_at(:village)
-  (from, to) = (middle_of(town, "Church"), middle_of(town, "Orchard"))
-  town.tab.finger_down(css("canvas"), from.0, from.1)
-  town.tab.finger_move(css("canvas"), to.0, to.1)
-  town.tab.finger_up()
+  town.swipe(middle_of(town, "Church"), middle_of(town, "Orchard"))
   expect town.tab.texts("Church to Orchard") == ["0/1"]
   expect (town.equation(), town.budget()) == ("3+2+4=9", "2 spare + 39 built = 41")
 
@@ -65,10 +57,13 @@ test "a walkway is drawn by a drag from one name to another, or by a tap on each
   expect town.tab.texts("Church to Orchard") == ["0/1"]
 }
 
-// Two points that are just inside a label's left and right ends.
-fn ends_of(town: Visit, label: Str) -> List<(F64, F64)> {
+// Two pixels that are just inside a label's left and right ends.
+fn ends_of(town: Visit, label: Str) -> List<Vec2> {
   box = town.tab.bounding_box(label)
-  [(box.x + 1.0, box.y + box.height * 0.3), (box.x + box.width - 1.0, box.y + box.height * 0.7)]
+  [
+    vec2(F32(box.x + 1.0), F32(box.y + box.height * 0.3)),
+    vec2(F32(box.x + box.width - 1.0), F32(box.y + box.height * 0.7)),
+  ]
 }
 
 test "in a hunt, each end of every name that's shown is that place, and moves no width" {
@@ -86,7 +81,7 @@ test "in a hunt, each end of every name that's shown is that place, and moves no
   shown = town.tab.texts(css(".place:not(.unnamed)"))
   for site in lesson.town().sites.filter(it => shown.has(it.name)) {
     for k, at in ends_of(town, site.name) {
-      tap_at(town, at)
+      town.tap_at(at)
       if site.kind == :station {
         expect town.remark() == "The stations stay behind your line, and the stadium beyond it."
       } else {
@@ -107,7 +102,7 @@ test "each end of every walkway's label is that walkway, in a hunt and outside o
     for id in puzzle.open_walkways() {
       name = puzzle.town.walkway_name(id)
       for at in ends_of(town, name) {
-        tap_at(town, at)
+        town.tap_at(at)
         expect (name, town.tab.texts(name)[0].ends_with("{puzzle.width_of(id) + 1}"))
           == (name, true)
         town.tab.press("ctrl+z")
@@ -125,8 +120,7 @@ test "a name that has no room counts only while the focus shows it" {
   hidden = town.tab.texts(css(".unnamed.junction"))
   expect not hidden.is_empty()
   for name in hidden {
-    at = middle_of(town, name)
-    tap_at(town, at)
+    tap_on(town, name)
     expect (name, town.tab.attribute(name, "aria-description")) == (name, "Beyond your line")
   }
 
