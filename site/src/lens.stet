@@ -10,7 +10,7 @@ fn stacks_panels(window: Vec2) -> Bool {
 // The most pixels that the panels cover at the top and the bottom, with their shade. It's room for
 // their longest words, so that the town keeps still as those change. The sizes of window are the
 // ones in scoreboard.css and toolbar.css.
-fn panels_in(window: Vec2) -> Vec2 {
+pub fn panels_in(window: Vec2) -> Vec2 {
   if stacks_panels(window) { return vec2(150, 150) }
   unstacked_panels(window.x.to_int_clamped(0, 9999), window.y.to_int_clamped(0, 9999))
 }

@@ -34,9 +34,14 @@ pub fn visit(
   aimed_at(tab, :riverside, vec2(F32(width), F32(height)))
 }
 
-pub fn Visit.go_to(self, lesson: Lesson) -> Visit {
-  @tab.click(lesson.title)
+pub fn Visit.go_to(self, lesson: Lesson, by_touch: Bool = false) -> Visit {
+  if by_touch { @tab.tap(lesson.title) } else { @tab.click(lesson.title) }
   aimed_at(@tab, lesson, @lens.window)
+}
+
+pub fn Visit.resize(self, width: Int, height: Int) -> Visit {
+  @tab.resize(width, height)
+  aimed_at(@tab, @lesson, vec2(F32(width), F32(height)))
 }
 
 // An address that differs only in its ending doesn't load the page again.

@@ -2,6 +2,7 @@ import shading { vec2 }
 import test_tabs { BoundingBox, css, wait }
 import ../draw/railways
 import ../hand { target_at }
+import ../helpers/boxes { boxes, expect_apart, expect_clear_of, expect_on_screen }
 import ../helpers/names { close }
 import ../helpers/visitor { visit }
 import ../lessons { Lesson }
@@ -85,20 +86,12 @@ test "as they're really laid out, tags fit their words and cover no label, panel
   for is_gate_open in [false, true] {
     if is_gate_open { town.draw("Terrace", "Stadium") }
     for (width, height) in [(1280, 800), (390, 844), (360, 640), (844, 390), (667, 375)] {
-      tab.resize(width, height)
+      sized = town.resize(width, height)
       wait(400ms)
-      boxes = tab.bounding_boxes(css(".tag, .walkway, header > *, footer > *"))
-      for tag in tab.bounding_boxes(css(".tag")) {
-        touched = boxes.count(
-          it => it.x < tag.x + tag.width
-            and tag.x < it.x + it.width
-            and it.y < tag.y + tag.height
-            and tag.y < it.y + it.height
-        )
-        expect (width, touched) == (width, 1)
-        expect 0.0 <= tag.x <= F64(width) - tag.width
-      }
-
+      tags = boxes(sized, ".tag")
+      expect_on_screen(sized, tags)
+      expect_apart(sized, tags)
+      expect_clear_of(sized, tags, boxes(sized, ".walkway, header > *, footer > *"))
       expect not tab.overflows_horizontally(css(".tag[aria-label='At Arcade']"))
     }
   }
@@ -137,11 +130,9 @@ test "as they're really laid out on a phone, names cover no train, label, panel 
     // The second time is in a hunt.
     for _ in 0..2 {
       wait(200ms)
-      boxes = tab.bounding_boxes(css(".place:not(.unnamed), .walkway, header > *, footer > *"))
-      for name in tab.bounding_boxes(css(".place:not(.unnamed)")) {
-        expect (boxes + trains).count(it => it.overlaps(name)) == 1
-      }
-
+      names = boxes(town, ".place:not(.unnamed)")
+      expect_apart(town, names)
+      expect_clear_of(town, names, boxes(town, ".walkway, header > *, footer > *") + trains)
       if lesson == :village { expect tab.texts(css(".unnamed")) == ["Stadium"] }
       tab.click("Find the line")
     }
