@@ -150,7 +150,7 @@ test "from 640 by 280 up, every label and name is between the panels" (
   expect_words_between_panels(Puzzle(lesson), width, height)
 }
 
-test "so they are where the town has least room, however it has been changed" {
+test "where a town has least room, labels and names are between the panels, however it's changed" {
   var puzzle = Puzzle(each(Lesson.all)), rng = random.new(0)
   (width, height) = each((640, 280), (2000, 280), (840, 360), (721, 501), (1101, 501), (640, 640))
   for _ in 0..6 {

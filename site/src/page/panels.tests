@@ -97,7 +97,7 @@ test "from 640 by 280 up, the panels keep to their room with the most ties, and 
   expect_panels_in_their_room(town)
 }
 
-test "so they do with the longest remark, and the longest report on the crowd" {
+test "the panels keep to their room with the longest remark, and the longest report on the crowd" {
   set_time_limit(20m)
   town = visit(
     by_touch: each(false, true),
@@ -120,7 +120,7 @@ test "so they do with the longest remark, and the longest report on the crowd" {
 fn has_place(set: Int, place: Size) -> Bool { ((set >> place) & 1) == 1 }
 
 // Every walkway is drawn that can be, and the student's line is the one that marks the most.
-test "so they do with a very long sum" {
+test "the panels keep to their room with a very long sum" {
   set_time_limit(20m)
   var puzzle = Puzzle(:riverside)
   for id in puzzle.open_walkways() { puzzle.move(:walkway(id), :spare) }
@@ -176,7 +176,7 @@ test "on a phone, every button and tab is on the screen and clear of the rest, a
   }
 }
 
-test "so they are on each wider touch screen, on both sides of each change of layout" {
+test "every button and tab fits each wider touch screen, on both sides of each change of layout" {
   set_time_limit(4m)
   address = each("/", "/#riverside/Quay-Statue=0/Mill-Chapel=0")
   town = visit(by_touch: true, address: address, has_gpu: false)

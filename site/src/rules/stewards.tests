@@ -66,7 +66,7 @@ test "in any network, every jam with room ahead drains" (links: [Link; 16], jams
   expect_jams_to_drain(network_of(links), [0, 0, jams[0], jams[1], jams[2], jams[3]])
 }
 
-test "so it does at each plaza of each town, however the town has been changed" {
+test "a jam with room ahead drains at each plaza of each town, however it has been changed" {
   set_time_limit(2m)
   var puzzle = Puzzle(each(Lesson.all)), rng = random.new(each(0..4))
   for _ in 0..25 {
