@@ -1,6 +1,6 @@
 // A hunt, as the page shows it.
 import random
-import test_tabs { css, open_tab, wait }
+import test_tabs { becomes_true, css, open_tab, wait }
 import ../helpers/colors { is_line, is_students_line }
 import ../helpers/visitor { fans_inside, visit }
 import ../puzzle { Puzzle }
@@ -94,6 +94,24 @@ test "the finds are counted, until the widths change by a move, an undo or a fre
   // With nothing to put back, it still doesn't speak of the bright line.
   tab.click("Start over")
   expect town.remark().starts_with("Your line crosses 12")
+}
+
+test "the end of an evening takes the place of a hunt's remark, and the finds still stand" {
+  set_time_limit(12m)
+  town = visit(address: "/#village/Market-Church=5/Market-Pond=3").go_to(:village)
+  town.tab.click("Find the line")
+  town.click_on("Market")
+  expect town.remark() == found(2, 5)
+  town.tab.click("Fast")
+  expect becomes_true(2m, () => town.remark() != found(2, 5))
+  expect town.remark()
+    == "Full house! Everyone got in within 7,004 beats. The next crowd is on its way."
+  town.click_on("Pond")
+  expect town.remark() == found(3, 5)
+
+  town.tab.click("Find the line")
+  expect town.remark() == "The hunt is over, and the bright line is back."
+  expect town.equation() == "8+4=12" and town.tab.texts(css(".ties")) == ["5 lines tie"]
 }
 
 test "a place keeps its cut off tag, and with no way through the line is a narrowest one at 0" {

@@ -12,6 +12,7 @@ const unusable: List<Text> = [
   "village/Market-Pond=two",
   "village/Market-Pond=1/market-pond=3",
   "village/Market-Church=7",
+  "village/Market-Church=4.",
   "village/Pond-Market=1",
   "village/%E0%zz",
 ]
@@ -79,6 +80,17 @@ test "loading a link that can't be used gives Riverside as it begins" {
   tab = open_tab("/#{each(unusable)}")
   expect tab.texts(css(".equation strong, .budget p, .remark"))
     == ["17", "4 spare + 123 built = 127", cant_open]
+}
+
+test "going Back from a link that was refused opens the one before it again" {
+  set_time_limit(8m)
+  town = visit(address: "/#village/Market-Church=4")
+  town.tab.press_in("Market to Church", "+")
+  town.paste("paris")
+  expect (town.remark(), town.total()) == (cant_open, 11)
+  town.tab.back()
+  expect town.remark() == "Opened from a link, at 10 a beat." and town.tab.is_disabled("Undo")
+  expect town.budget() == "2 spare + 39 built = 41"
 }
 
 test "an empty ending is no link" {

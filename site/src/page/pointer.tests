@@ -21,6 +21,27 @@ test "width can be dragged from the spare pile, and a right click gives it back"
   expect town.budget() == "3 spare + 114 built = 117"
 }
 
+test "the spare pile takes width that's dragged to it, a plaza doesn't, and a click there is idle" {
+  set_time_limit(8m)
+  town = visit().pause_at(:village)
+  box = town.tab.bounding_box(css("#spare-pile"))
+  pile = town.lens.to_town(vec2(F32(box.x) + 10, F32(box.y) + 10))
+  before = (town.remark(), town.budget())
+  town.drag((pile.x, pile.y), (pile.x, pile.y))
+  expect (town.remark(), town.budget()) == before and town.tab.is_disabled("Undo")
+
+  spared = (
+    "Still 9 a beat. The crowd can do without that width, and now it's spare.",
+    "4 spare + 37 built = 41",
+  )
+  town.drag((48, 23.5), (pile.x, pile.y))
+  expect (town.remark(), town.budget()) == spared
+
+  // This is the middle of Church.
+  town.drag((48, 23.5), (96, 21))
+  expect (town.remark(), town.budget()) == spared
+}
+
 fn middle_of(town: Visit, label: Str) -> Vec2 {
   box = town.tab.bounding_box(label)
   vec2(F32(box.x + box.width / 2.0), F32(box.y + box.height / 2.0))

@@ -7,6 +7,38 @@ import ../helpers/visitor { visit }
 
 with test_tabs
 
+// This is README.md's example.
+test "in Village, two clicks on Market to Church raise the flow, and a third makes the line leap" {
+  set_time_limit(8m)
+  town = visit(address: "/#village").go_to(:village)
+  expect (town.equation(), town.budget()) == ("3+2+4=9", "3 spare + 38 built = 41")
+  expect town.tab.texts("Church to Stadium") == ["3/5"]
+  for flow in [10, 11] {
+    town.drag((80, 23), (80, 23))
+    expect town.remark()
+      == "Up to {flow} a beat. The line stays where it is, since nowhere else is narrower."
+  }
+
+  town.drag((80, 23), (80, 23))
+  expect (town.equation(), town.budget()) == ("5+2+4=11", "0 spare + 41 built = 41")
+  expect town.remark()
+    == "Still 11 a beat. Another set of walkways is just as narrow, and the line has leapt to it."
+  expect town.tab.attribute("Church to Stadium", "aria-description")
+    == "Carries 5 of 5, on the line"
+}
+
+test "a drag that narrows other walkways down to the same flow is called a leap" {
+  set_time_limit(8m)
+  town = visit(address: "/#village/Market-Church=4").go_to(:village)
+  town.drag((108, 27.5), (80, 23))
+  expect town.tab.attribute("Church to Stadium", "aria-description")
+    == "Carries 4 of 4, on the line"
+  expect town.tab.attribute("Market to Church", "aria-description") == "Carries 4 of 5"
+  expect town.remark()
+    == "Still 10 a beat. Another set of walkways is just as narrow, and the line has leapt to it."
+  expect town.budget() == "2 spare + 39 built = 41" and town.tab.count(css(".ties")) == 0
+}
+
 test "moving width makes the line leap, and keeps the budget" {
   set_time_limit(8m)
   town = visit()
