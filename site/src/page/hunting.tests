@@ -179,6 +179,14 @@ test "in a hunt, a refusal and the goal are told as ever" {
   expect town.remark() == "That's the goal: 13 a beat, on the same budget! {found(1, 7)}"
 }
 
+test "in a hunt, an undo that brings the goal back tells only of the line" {
+  tab = open_tab(
+    "/#village/Upper-Market=7/Market-Church=5/Lower-Pond=6/Pond-Orchard=8/Orchard-Stadium=8"
+  )
+  for button in ["Find the line", "Start over", "Undo"] { tab.click(button) }
+  expect tab.texts(css(".goal, .remark")) == ["Goal 13 met", found(1, 7)]
+}
+
 test "starting a hunt stops Show me" {
   tab = open_tab("/")
   for button in ["Show me", "Find the line"] { tab.click(button) }

@@ -24,8 +24,9 @@ tested claim if @hunt is some(hunt) { hunt.line.flow == @current.flow }
 pub data Remark { text: Text, is_refusal: Bool = false }
 pub var remark = Remark { text: introduction(:riverside) }
 
-// The towns that have been left, as they were then, and with what Undo can bring back.
-var set_aside = Map<Lesson, (Puzzle, undo.History<Puzzle>)>()
+// A town as it was left, with what Undo can bring back there.
+data Work { puzzle: Puzzle, history: undo.History<Puzzle> = undo.History<Puzzle>.new() }
+var set_aside = Map<Lesson, Work>()
 
 // Each link starts an evening afresh, even in the town that's already open.
 pub var links_opened = 0
@@ -37,55 +38,82 @@ pub fn resize(size: Vec2) {
   if size != @window_size { @window_size = size }
 }
 
-pub fn open(lesson: Lesson) {
-  @set_aside[@current.lesson] = (@current, @history)
-  (@current, @history) =
-    @set_aside.swap_remove(lesson) else (Puzzle(lesson), undo.History<Puzzle>.new())
-  if @is_hunting { return start_hunt() }
-  if @current.flow.network == @current.town.network { return tell(introduction(lesson)) }
-  tell("This town is as you left it, at {@current.flow.total} a beat.")
-}
-
-// It takes the place of that town as it was left, and of all that Undo could bring back there.
-pub fn open_linked(puzzle: Puzzle) {
-  @set_aside[@current.lesson] = (@current, @history)
-  @set_aside.swap_remove(puzzle.lesson)
-  (@current, @history) = (puzzle, undo.History<Puzzle>.new())
-  @links_opened += 1
-  if @is_hunting { return start_hunt() }
-  tell("Opened from a link, at {puzzle.flow.total} a beat.")
-}
-
 pub fn tell(text: Str) { @remark = Remark { text } }
 
 pub fn complain(text: Str) { @remark = Remark { text, is_refusal: true } }
 
 pub fn refuse(refusal: Refusal) { complain(refusal.reason) }
 
+// The ways in which the town or its widths can change.
+type Change = opened | linked | moved(from: Holder, to: Holder) | undone | started_over
+
+// Nothing else sets `current`, so no change can leave a hunt or the remark behind.
+fn change_to(take puzzle: Puzzle, change: Change) {
+  before = replace(edit @current, puzzle)
+  if @is_hunting { keep_hunt_up(before, change) } else { tell(remark_on(before, change)) }
+}
+
+fn remark_on(before: Puzzle, change: Change) -> Text {
+  rate = "{@current.flow.total} a beat"
+  match change {
+    :opened if @current.flow.network != @current.town.network =>
+      "This town is as you left it, at {rate}."
+    :opened | :started_over => introduction(@current.lesson)
+    :linked => "Opened from a link, at {rate}."
+    :moved(from, to) => commentary.describe(before, @current, from, to)
+    :undone => "Undone, and the flow is {rate}."
+  }
+}
+
+fn keep_hunt_up(before: Puzzle, change: Change) {
+  if change is :opened | :linked { return start_hunt() }
+
+  // Start over may have changed no width, and then the finds and the remark still stand.
+  if @current.flow.network == before.flow.network { return }
+  if edit @hunt is some(hunt) {
+    hunt.reroute(@current.flow)
+    standing = commentary.describe_hunt(hunt)
+    if change is :moved(_, _) and commentary.describe_goal(before, @current) is some(news) {
+      tell("{news} {standing}")
+    } else {
+      tell(standing)
+    }
+  }
+}
+
+pub fn open(lesson: Lesson) { switch_to(lesson, none) }
+
+pub fn open_linked(take puzzle: Puzzle) {
+  @links_opened += 1
+  switch_to(puzzle.lesson, puzzle)
+}
+
+// A link's puzzle takes the place of the work in its town, and of all that Undo could bring back.
+fn switch_to(lesson: Lesson, take linked: Puzzle?) {
+  @set_aside[@current.lesson] = Work { puzzle: @current, history: @history }
+  if linked is some(puzzle) { @set_aside[lesson] = Work { puzzle } }
+  work = @set_aside.swap_remove(lesson) else Work { puzzle: Puzzle(lesson) }
+  @history = take work.history
+  change_to(take work.puzzle, if linked is none { :opened } else { :linked })
+}
+
 pub fn move(from: Holder, to: Holder) {
   if from == to { return }
-  before = copy @current
-  @current.move(from, to) catch refusal { return refuse(refusal) }
-  if @is_hunting {
-    reroute_hunt()
-    if commentary.describe_goal(before, @current) is some(news) { tell("{news} {@remark.text}") }
-  } else {
-    tell(commentary.describe(before, @current, from, to))
-  }
-
-  @history.record(before)
+  var puzzle = @current
+  puzzle.move(from, to) catch refusal { return refuse(refusal) }
+  @history.record(@current)
+  change_to(puzzle, :moved(from, to))
 }
 
 pub fn step_back() {
-  if not @history.undo(edit @current) { return }
-  if @is_hunting { return reroute_hunt() }
-  tell("Undone, and the flow is {@current.flow.total} a beat.")
+  var puzzle = @current
+  if @history.undo(edit puzzle) { change_to(puzzle, :undone) }
 }
 
 pub fn start_over() {
-  @history.change(edit @current, (edit it) => { it = Puzzle(it.lesson) })
-  if @is_hunting { return reroute_hunt() }
-  tell(introduction(@current.lesson))
+  puzzle = Puzzle(@current.lesson)
+  if puzzle != @current { @history.record(@current) }
+  change_to(puzzle, :started_over)
 }
 
 pub fn start_hunt() {
@@ -110,13 +138,5 @@ pub fn show_next_line() {
   if edit @hunt is some(hunt) {
     number = hunt.show_next() + 1
     tell("Narrowest line {number.with_commas()} of {hunt.ties.lines.size.with_commas()}.")
-  }
-}
-
-// Start over may have changed no width, and then the finds still stand.
-fn reroute_hunt() {
-  if edit @hunt is some(hunt) and hunt.line.flow.network != @current.flow.network {
-    hunt.reroute(@current.flow)
-    tell(commentary.describe_hunt(hunt))
   }
 }
