@@ -50,7 +50,7 @@ task play {
     last_frame = now
     graphics.resize_to_display(canvas)
     session.resize(vec2(F32(canvas.client_width), F32(canvas.client_height)))
-    world.follow(session.current, pointer.student, hunted: session.hunted)
+    world.follow(session.current, pointer.student, session.line)
     world.step(seconds, seconds * clock.pace.beats_a_second)
     clock.report(world.day)
     world.draw(canvas, session.framing)

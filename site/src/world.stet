@@ -20,7 +20,7 @@ import ./lens { Lens }
 import ./match_day { MatchDay, head_start }
 import ./puzzle { Puzzle }
 import ./rules/crowd { has_adapted }
-import ./rules/line { Line }
+import ./shown_line { ShownLine }
 
 // A town that has no river has one here, far out of sight.
 const no_river = -1000.0
@@ -33,7 +33,7 @@ const beats_a_step = 4.0
 const match_seconds = 15.0
 
 // `time` is in seconds. The trains' `timetable` is in beats, so they stop when the crowd does.
-// In a hunt, `hunted` is the student's line, which is drawn in place of the bright one.
+// The `contour` sweeps toward the `line`.
 pub type World {
   pub readonly puzzle: Puzzle,
   pub readonly day: MatchDay,
@@ -41,8 +41,8 @@ pub type World {
   lots: gpu.Buffer<Lot>,
   decks: List<Deck>,
   plazas: List<Plaza>,
-  line: Contour,
-  hunted: Line? = none,
+  line: ShownLine,
+  contour: Contour,
   hand: Hand = Hand {},
   flights: List<Flight> = [],
   fireworks: Fireworks = Fireworks(),
@@ -60,13 +60,15 @@ pub spec fn World.shows(self, puzzle: Puzzle) -> Bool {
 pub fn World.new(take puzzle: Puzzle) -> World {
   claim result.shows(puzzle)
 
+  line = ShownLine(puzzle, none)
   var world = World {
     decks: puzzle.town.paths.map(path => Deck { path }),
     plazas: plazas.all_in(puzzle.town),
     day: MatchDay(puzzle),
     fans: Fans(),
     lots: gpu.Buffer.of(buildings.lots(puzzle.town)),
-    line: Contour(puzzle.flow.is_near),
+    contour: Contour(line.is_near),
+    line,
     puzzle,
   }
 
@@ -76,9 +78,9 @@ pub fn World.new(take puzzle: Puzzle) -> World {
   world
 }
 
-pub fn World.follow(edit self, puzzle: Puzzle, hand: Hand, hunted: Line? = none) {
+pub fn World.follow(edit self, puzzle: Puzzle, hand: Hand, line: ShownLine) {
   // This holds however the puzzle came about: by a move, an undo, a fresh start or another town.
-  claim @shows(puzzle) and @hunted == hunted
+  claim @shows(puzzle) and @line == line
 
   // In the same town, the evening goes on with the same fans, whatever becomes of a hunt.
   claim if puzzle.lesson == old @puzzle.lesson {
@@ -103,18 +105,14 @@ pub fn World.follow(edit self, puzzle: Puzzle, hand: Hand, hunted: Line? = none)
     @fans.take_cues(@day.crowd)
   }
 
-  is_swapped = (hunted is none) != (@hunted is none)
-  if hunted != @hunted { @hunted = hunted }
+  is_swapped = line.is_students != @line.is_students
+  if line != @line { @line = line }
 
   // A sweep or a fade from one line to the other would give the bright one away.
   if is_swapped {
-    @line = Contour(@near_side())
+    @contour = Contour(line.is_near)
     @ease(1)
   }
-}
-
-fn World.near_side(self) -> List<Bool> {
-  if @hunted is some(line) { line.is_near } else { @puzzle.flow.is_near }
 }
 
 pub fn World.step(edit self, seconds: F32, beats: F32) {
@@ -125,7 +123,7 @@ pub fn World.step(edit self, seconds: F32, beats: F32) {
   @move_crowd(beats, seconds)
   if @day.is_over() { @play_match(seconds, beats) }
   @fireworks.step(seconds)
-  @line.follow(@near_side(), seconds)
+  @contour.follow(@line.is_near, seconds)
   @ease(1 - exp(-seconds * 9))
   for edit flight in @flights { flight.age += seconds / 0.45 }
   @flights.retain(flight => flight.age < 2)
@@ -151,8 +149,8 @@ fn World.play_match(edit self, seconds: F32, beats: F32) {
 
 // Moves the picture part of the way toward the puzzle.
 fn World.ease(edit self, easing: F32) {
-  for id, edit deck in @decks { deck.follow(@puzzle, id, @hand, @hunted, easing) }
-  for edit plaza in @plazas { plaza.follow(@puzzle, @hand, @hunted, easing) }
+  for id, edit deck in @decks { deck.follow(@puzzle, id, @hand, @line, easing) }
+  for edit plaza in @plazas { plaza.follow(@puzzle, @hand, @line, easing) }
 }
 
 pub fn World.draw(self, canvas: HTMLCanvasElement, lens: Lens) {
@@ -171,7 +169,8 @@ pub fn World.draw(self, canvas: HTMLCanvasElement, lens: Lens) {
     river_x: @puzzle.town.river_x else no_river,
   }
 
-  line_map = @line.survey(edit frame, @puzzle, lens)
+  ink = if @line.is_students { hunt_ink } else { bright_ink }
+  line_map = @contour.survey(edit frame, @puzzle, lens)
   scene = frame.render_to_texture(width, height, transparent, (edit pass) => {
     pass.camera = lens.camera()
     pass.fill(pixel => ground.color_at(pixel.position_2d(), setting))
@@ -181,7 +180,7 @@ pub fn World.draw(self, canvas: HTMLCanvasElement, lens: Lens) {
     paint(edit pass, gpu.Buffer.of([Stadium { at: setting.stadium }]), setting)
     paint(edit pass, gpu.Buffer.of(stadium.figures(setting)), setting)
     @fans.draw(edit pass, setting)
-    @line.draw(edit pass, line_map, if @hunted is none { bright_ink } else { hunt_ink }, setting)
+    @contour.draw(edit pass, line_map, ink, setting)
     paint(edit pass, gpu.Buffer.of(@fireworks.sparks(setting.stadium)), setting)
     @draw_planks(edit pass, lens.spare_pile(), setting)
   })

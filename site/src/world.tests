@@ -8,6 +8,11 @@ import ./hunt { Hunt }
 import ./lessons { Lesson }
 import ./town { lane_width, plaza_radius, stadium_radii }
 
+// Gives the world these widths, with the bright line and an idle hand.
+fn show(edit world: World, puzzle: Puzzle) {
+  world.follow(puzzle, Hand {}, ShownLine(puzzle, none))
+}
+
 test "a town opens on the evening that other tests take to be under way" {
   puzzle = Puzzle(each(Lesson.all))
   expect World(puzzle).day == under_way(puzzle)
@@ -19,7 +24,7 @@ test "the dots and the decks take on each change, even in a pause, and the eveni
   for beats in [0, 3, 0] {
     before = (world.day.beats, world.day.inside())
     play_at_random(edit puzzle, edit rng, 20)
-    world.follow(puzzle, Hand {})
+    show(edit world, puzzle)
     expect (world.day.beats, world.day.inside()) == before
 
     world.step(2, F32(beats))
@@ -35,9 +40,9 @@ test "nothing of the bright line is left on a hunt's first frame, in the same to
   var world = World(Puzzle(:village))
   puzzle = Puzzle(each(Lesson.village, Lesson.wrong_way))
   line = Hunt(puzzle.flow).line
-  world.follow(puzzle, Hand {}, hunted: line)
+  world.follow(puzzle, Hand {}, ShownLine(puzzle, line))
   world.step(0.01, 0)
-  expect world.line == Contour(line.is_near)
+  expect world.contour == Contour(line.is_near)
   for id, deck in world.decks {
     expect deck.marked == if line.marked.has(id) { 1 } else { 0 }
   }
@@ -48,7 +53,7 @@ test "a hunt marks the student's walkways and rings their plazas, and leaves the
   var world = World(puzzle), unhunted = World(puzzle), hunt = Hunt(puzzle.flow)
   for name in ["Pond", "Market", "Orchard", "Pond"] {
     expect hunt.change_side(place(puzzle, name))
-    world.follow(puzzle, Hand {}, hunted: hunt.line)
+    world.follow(puzzle, Hand {}, ShownLine(puzzle, hunt.line))
     world.step(1, 20)
     unhunted.step(1, 20)
     expect world.day == unhunted.day
@@ -58,8 +63,8 @@ test "a hunt marks the student's walkways and rings their plazas, and leaves the
     }
   }
 
-  world.follow(puzzle, Hand {})
-  expect (world.day, world.line) == (unhunted.day, Contour(puzzle.flow.is_near))
+  show(edit world, puzzle)
+  expect (world.day, world.contour) == (unhunted.day, Contour(puzzle.flow.is_near))
   expect world.plazas.all(plaza => plaza.behind == 0)
 }
 
@@ -70,7 +75,7 @@ test "a bridge that's narrowed to one lane in a pause has nobody standing beside
     puzzle.move(:walkway(walkway(puzzle, "Quay", "Statue")), :spare)
   }
 
-  world.follow(puzzle, Hand {})
+  show(edit world, puzzle)
   for _ in 0..12 { world.step(0.25, 0) }
 
   // The bridge runs east from (66, 43), where the queue is now over seven paces in radius.
@@ -95,7 +100,7 @@ test "at any pace, each fan is soon drawn on its walkway's paving or at the plac
   var world = World(puzzle)
   for beats_a_second in [0, 2, 20, 160, 0] {
     play_at_random(edit puzzle, edit rng, 20)
-    world.follow(puzzle, Hand {})
+    show(edit world, puzzle)
     for _ in 0..8 { world.step(0.25, F32(beats_a_second) / 4) }
 
     dots = positions(world.fans)
@@ -142,7 +147,7 @@ test "every block of seats fills alike, whichever stations the fans come from as
       close(edit puzzle, town.sites[way.from].name, town.sites[way.to].name)
     }
 
-    world.follow(puzzle, Hand {})
+    show(edit world, puzzle)
     world.step(1, 2000)
     fair_share = world.day.inside() / 24
     for count in seated_by_block(world) {
@@ -155,7 +160,7 @@ test "every block of seats fills alike, whichever stations the fans come from as
 fn at_kick_off() -> World {
   var puzzle = Puzzle(:village), world = World(Puzzle(:village))
   close(edit puzzle, "Lower", "Pond")
-  world.follow(puzzle, Hand {})
+  show(edit world, puzzle)
   world.step(1, 20_000)
   world
 }
@@ -169,7 +174,7 @@ test "those who are cut off stay for the match, and the next evening starts with
   world.step(20, 0)
   var puzzle = copy world.puzzle
   close(edit puzzle, "Market", "Pond")
-  world.follow(puzzle, Hand {})
+  show(edit world, puzzle)
   for _ in 0..14 { world.step(1, 20) }
   dots = positions(world.fans)
   expect world.day.crowd.queues[lower].count(fan => is_at_place(world, lower, dots[fan])) == 852
@@ -183,10 +188,10 @@ test "opening a way in the match puts it off, and a whole one follows when the e
   var world = at_kick_off()
   closed = copy world.puzzle
   for _ in 0..13 { world.step(1, 20) }
-  world.follow(Puzzle(:village), Hand {})
+  show(edit world, Puzzle(:village))
 
   // Either the way is closed again in a pause, or they all walk in before the next frame.
-  if each(true, false) { world.follow(closed, Hand {}) }
+  if each(true, false) { show(edit world, closed) }
   world.step(1, 2000)
   expect world.fireworks.sparks(Vec2.zero()).size > 0
   for _ in 0..14 {

@@ -2,7 +2,7 @@
 import shading { Quad, Rgba, Vec2, fract, mix, smoothstep }
 import ../hand { Hand }
 import ../puzzle { Puzzle }
-import ../rules/line { Line }
+import ../shown_line { ShownLine }
 import ../town { Town, plaza_radius }
 import ./light { Setting, Shape, curb, gold, hunt_color, paving, with_shadow }
 
@@ -16,11 +16,11 @@ pub fn all_in(town: Town) -> List<Plaza> {
     .filter(plaza => town.sites[plaza.place].kind != :stadium)
 }
 
-pub fn Plaza.follow(edit self, puzzle: Puzzle, hand: Hand, hunted: Line?, easing: F32) {
+pub fn Plaza.follow(edit self, puzzle: Puzzle, hand: Hand, line: ShownLine, easing: F32) {
   target = if hand.held == :ground { hand.over } else { hand.held }
   is_lit = target == :place(@place) or hand.can_draw_to(puzzle, @place)
   @lit = mix(@lit, if is_lit { 1 } else { 0 }, easing)
-  is_behind = hunted is some(line) and line.is_near[@place]
+  is_behind = line.is_students and line.is_near[@place]
   @behind = mix(@behind, if is_behind { 1 } else { 0 }, easing)
 }
 

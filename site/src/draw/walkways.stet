@@ -3,7 +3,7 @@ import shading { Quad, Rgb, Rgba, Vec2, abs, exp, fract, mix, saturate, smoothst
 import ../geometry { Segment }
 import ../hand { Hand, Target }
 import ../puzzle { Puzzle }
-import ../rules/line { Line }
+import ../shown_line { ShownLine }
 import ../town { lane_width }
 import ./light { Setting, Shape, curb, gold, hunt_color, line_color, paving, with_shadow }
 
@@ -16,11 +16,10 @@ pub data Deck {
   touched: F32 = 0,
 }
 
-pub fn Deck.follow(edit self, puzzle: Puzzle, id: Size, hand: Hand, hunted: Line?, easing: F32) {
-  is_marked = if hunted is some(line) { line.marked.has(id) } else { puzzle.flow.marked.has(id) }
+pub fn Deck.follow(edit self, puzzle: Puzzle, id: Size, hand: Hand, line: ShownLine, easing: F32) {
   @lanes = mix(@lanes, F32(puzzle.width_of(id)), easing)
-  @marked = mix(@marked, if is_marked { 1 } else { 0 }, easing)
-  @mark_color = if hunted is none { line_color } else { hunt_color }
+  @marked = mix(@marked, if line.marked.has(id) { 1 } else { 0 }, easing)
+  @mark_color = if line.is_students { hunt_color } else { line_color }
 
   target: Target = :holder(:walkway(id))
   is_touched = hand.held == target or (hand.over == target and hand.held is not :place(_))

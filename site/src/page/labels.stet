@@ -28,12 +28,10 @@ table Crossing | words: Str {
 }
 
 fn crossing_of(id: Size) -> Crossing {
-  match session.hunted {
-    none if session.current.flow.marked.has(id) => :marked
-    some(line) if line.marked.has(id) => :counted
-    some(line) if line.backward.has(id) => :backward
-    else => :uncrossed
-  }
+  line = session.line
+  if line.backward.has(id) { return :backward }
+  if not line.marked.has(id) { return :uncrossed }
+  if line.is_students { :counted } else { :marked }
 }
 
 // A walkway on the bright line is always full, so it shows only its width.
@@ -70,7 +68,8 @@ fn resize_by_key(id: Size, event: KeyEvent) {
 view PlaceLabel(place: Size, patch: Patch?) {
   site = session.current.town.sites.get(place) else return
   at = patch?.middle else layout.name_position(session.current, session.framing, site)
-  is_behind = session.hunted.map(line => line.is_near.get(place) == true)
+  line = session.line
+  is_behind: Bool? = if line.is_students { line.is_near.get(place) == true } else { none }
 
   <button
     class="plain place {site.kind.name}"

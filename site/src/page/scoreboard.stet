@@ -2,7 +2,6 @@
 import widgets/tabs
 import ../lessons { Lesson }
 import ../rules/crowd { fan_count }
-import ../rules/line { Line }
 import ../rules/ties { Ties }
 import ./clock
 import ./pointer
@@ -28,30 +27,25 @@ pub view Scoreboard() {
         view label(lesson) { {lesson.title} }
       </tabs.Tabs>
     </div>
-    if session.hunted is some(line) { <HuntSum line={line}/> } else { <Sum/> }
+    // The key makes the whole sum arrive afresh when a hunt starts or ends.
+    <Sum key={session.line.is_students}/>
     <Attendance/>
   </header>
 }
 
 view Sum() {
-  puzzle = session.current
+  line = session.line
 
-  <div class="sum">
-    <Equation marked={puzzle.marked_in_order()} total={puzzle.flow.total}/>
+  <div class="sum" class.hunting={line.is_students}>
+    <Equation marked={line.marked} total={line.width}/>
     <p class="caption">
-      "width on the line = most fans a beat"
-      <TieCount/>
-      <Goal/>
-    </p>
-  </div>
-}
-
-view HuntSum(line: Line) {
-  <div class="sum hunting">
-    <Equation marked={session.current.in_order(line.marked)} total={line.width}/>
-    <p class="caption">
-      "width on your line"
-      <span class="flow-rate">"Flow {line.flow.total}"</span>
+      if line.is_students {
+        "width on your line"
+        <span class="flow-rate">"Flow {session.current.flow.total}"</span>
+      } else {
+        "width on the line = most fans a beat"
+        <TieCount/>
+      }
       <Goal/>
     </p>
   </div>

@@ -6,8 +6,8 @@ import ../hunt { Hunt }
 import ../lens { Lens }
 import ../lessons { Lesson, introduction }
 import ../puzzle { Puzzle, Refusal }
-import ../rules/line { Line }
 import ../rules/network { Holder }
+import ../shown_line { ShownLine }
 
 pub var current = Puzzle(:riverside)
 pub var history = undo.History<Puzzle>.new()
@@ -15,7 +15,7 @@ pub var history = undo.History<Puzzle>.new()
 // A hunt is kept apart from the puzzle, so Undo knows nothing of it.
 var hunt: Hunt? = none
 pub live is_hunting = @hunt is not none
-pub live hunted: Line? = @hunt?.line
+pub live line = ShownLine(@current, @hunt?.line)
 
 // The student's line is always added up on the widths that are shown.
 tested claim if @hunt is some(hunt) { hunt.line.flow == @current.flow }
