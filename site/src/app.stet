@@ -6,6 +6,7 @@ import shading { vec2 }
 import widgets/tabs
 import widgets/tooltips
 import ./page/clock
+import ./page/evening
 import ./page/help { Help }
 import ./page/labels { Labels }
 import ./page/linking { BrowserCopier, Copier, UncopiedLink }
@@ -52,7 +53,7 @@ task play {
     session.resize(vec2(F32(canvas.client_width), F32(canvas.client_height)))
     world.follow(session.current, pointer.student, session.line)
     world.step(seconds, seconds * clock.pace.beats_a_second)
-    clock.report(world.day)
+    evening.follow(world.day)
     world.draw(canvas, session.framing)
   }
 }

@@ -2,14 +2,14 @@
 // keyboard. The pointer goes straight through them, and pointer.stet works out what it's on.
 import ../layout { Patch }
 import ../tags { Tag }
-import ./clock
+import ./evening
 import ./patches
 import ./pointer
 import ./session
 
 pub view Labels() {
   <div class="labels" style.font-size="{layout.font_size(session.framing)}px">
-    for tag in clock.tags {
+    for tag in evening.tags {
       patch = patches.tags.get(tag.place) else continue
       <PlaceTag tag={tag} patch={patch}/>
     }

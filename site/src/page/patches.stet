@@ -1,10 +1,10 @@
 // Where the tags and the names are in the window, for drawing them and for pointing at them.
 import ../layout { Patch }
-import ./clock
+import ./evening
 import ./session
 
 // The tags' numbers change on each beat, but things are laid out again only if their places do.
-live tagged = clock.tags.map(tag => tag.place)
+live tagged = evening.tags.map(tag => tag.place)
 
 pub live tags: Map<Size, Patch> =
   layout.tag_patches(session.current, session.framing, @tagged, is_hunting: session.is_hunting)

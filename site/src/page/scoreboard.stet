@@ -3,7 +3,7 @@ import widgets/tabs
 import ../lessons { Lesson }
 import ../rules/crowd { fan_count }
 import ../rules/ties { Ties }
-import ./clock
+import ./evening
 import ./pointer
 import ./session
 
@@ -78,7 +78,7 @@ view TieCount() {
 }
 
 view Attendance() {
-  tally = clock.tally
+  tally = evening.tally
 
   <div class="attendance">
     <p><strong>{tally.inside.with_commas()}</strong>" of {fan_count.with_commas()} inside"</p>
