@@ -1,6 +1,7 @@
 // The words and numbers that lie over the town. All but the tags are buttons, for the sake of the
 // keyboard. The pointer goes straight through them, and pointer.stet works out what it's on.
 import ../layout { Patch }
+import ../name_layout { name_position }
 import ../tags { Tag }
 import ./evening
 import ./patches
@@ -8,7 +9,7 @@ import ./pointer
 import ./session
 
 pub view Labels() {
-  <div class="labels" style.font-size="{layout.font_size(session.framing)}px">
+  <div class="labels" style.font-size="{patches.layout.font_size()}px">
     for tag in evening.tags {
       patch = patches.tags.get(tag.place) else continue
       <PlaceTag tag={tag} patch={patch}/>
@@ -67,7 +68,7 @@ fn resize_by_key(id: Size, event: KeyEvent) {
 // A name that has no patch is shown only while it has the focus.
 view PlaceLabel(place: Size, patch: Patch?) {
   site = session.current.town.sites.get(place) else return
-  at = patch?.middle else layout.name_position(session.current, session.framing, site)
+  at = patch?.middle else name_position(patches.layout, site)
   line = session.line
   is_behind: Bool? = if line.is_students { line.is_near.get(place) == true } else { none }
 

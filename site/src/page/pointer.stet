@@ -80,13 +80,7 @@ fn point(event: PointerEvent) {
     // This name has no patch, and is shown over the rest while it has the focus.
     @last_focused
   } else {
-    layout.target_under(
-      session.current,
-      session.framing,
-      patches.names,
-      pixel,
-      is_hunting: session.is_hunting,
-    )
+    layout.target_under(patches.layout, patches.names, pixel)
   }
 }
 
