@@ -3,16 +3,7 @@
 import shading { Vec2 }
 import ./puzzle { Puzzle, Refusal }
 import ./rules/network { Holder }
-
-// A pointer that's this many paces from a walkway's edge is still on it.
-const slack = 3.0
-
-pub type Target = ground | place(Size) | holder(Holder)
-
-pub fn target_at(puzzle: Puzzle, point: Vec2) -> Target {
-  if puzzle.town.place_at(point) is some(place) { return :place(place) }
-  if puzzle.walkway_at(point, slack) is some(id) { :holder(:walkway(id)) } else { :ground }
-}
+import ./target { Target }
 
 // `over` is what's under the pointer, and `held` is what it took hold of. `held_before` is what it
 // still had from a tap when it was last pressed.

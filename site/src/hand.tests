@@ -1,14 +1,15 @@
 import random
 import shading { vec2 }
+import ./helpers/layouts { close_up, target_at }
 import ./helpers/names { place, walkway }
 import ./helpers/student { play_at_random }
 import ./lessons { Lesson }
-import ./town { lane_width }
 
 fn stroke(edit hand: Hand, puzzle: Puzzle, from: Vec2, to: Vec2) -> Move? {
-  hand.over = target_at(puzzle, from)
+  layout = close_up(puzzle)
+  hand.over = target_at(layout, from)
   hand.press()
-  hand.over = target_at(puzzle, to)
+  hand.over = target_at(layout, to)
   hand.release(puzzle, from == to)
 }
 
@@ -81,23 +82,4 @@ test "a tap on a wide bridge's outer lane widens the bridge, and not the footpat
   bridge: Holder = :walkway(walkway(puzzle, "Quay", "Statue"))
   outer_lane = vec2(78, 45.2)
   expect stroke(edit hand, puzzle, outer_lane, outer_lane)?.to == bridge
-}
-
-test "a pointer on any lane picks a walkway that's paved there, and a label picks its own" {
-  var puzzle = Puzzle(each(Lesson.all)), rng = random.new(each(0..10))
-  play_at_random(edit puzzle, edit rng, each(60, 300))
-  for id in puzzle.open_walkways() {
-    (path, lanes) = (puzzle.town.paths[id], puzzle.width_of(id))
-    expect target_at(puzzle, path.middle()) == :holder(:walkway(id))
-    for lane in 0..lanes {
-      aside = path.heading().perpendicular() * (F32(lane) + 0.5 - F32(lanes) / 2) * lane_width
-      for step in 0..=20 {
-        point = path.start.mix(path.end, F32(step) / 20) + aside
-        if puzzle.town.place_at(point) is not none { continue }
-        expect target_at(puzzle, point) is :holder(:walkway(picked))
-          and puzzle.town.paths[picked].distance_to(point)
-            <= F32(puzzle.width_of(picked)) * lane_width / 2
-      }
-    }
-  }
 }

@@ -2,7 +2,6 @@
 // labels and the plazas take up, and a search for a free one. It's all in pixels.
 import math { tau }
 import shading { Vec2, direction, vec2 }
-import ./hand { Target, target_at }
 import ./lens { Lens }
 import ./puzzle { Puzzle }
 import ./town { Site, plaza_radius }
@@ -84,32 +83,4 @@ pub fn Layout.free_patch(self, wanted: Patch, taken: [Patch], best_seen: [Patch]
 
 pub fn Layout.is_free(self, patch: Patch, taken: [Patch]) -> Bool {
   @lens.is_between_panels(patch.middle, patch.size) and patch.is_clear_of(taken)
-}
-
-// A name that's shown counts as its place, and a label as its walkway, whatever lies under them.
-// But a label never takes a tap from a place.
-pub fn target_under(layout: Layout, names: Map<Size, Patch>, pixel: Vec2) -> Target {
-  claim every _, name in names {
-    if name.covers(pixel) {
-      result is :place(place) and names.get(place) is some(its) and its.covers(pixel)
-    }
-  }
-
-  claim if layout.puzzle.town.place_at(layout.lens.to_town(pixel)) is not none {
-    result is :place(_)
-  }
-
-  for place, name in names {
-    invariant every other, its in names { _rest.has(other) or not its.covers(pixel) }
-
-    if name.covers(pixel) { return :place(place) }
-  }
-
-  (puzzle, point) = (layout.puzzle, layout.lens.to_town(pixel))
-  beneath = target_at(puzzle, point)
-  if beneath is :place(_) { return beneath }
-  labeled = puzzle.open_walkways()
-    .filter(id => layout.walkway_label(id).covers(pixel))
-    .min_by(id => (puzzle.town.paths[id].middle() - point).length())
-  if labeled is some(id) { :holder(:walkway(id)) } else { beneath }
 }

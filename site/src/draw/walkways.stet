@@ -1,9 +1,10 @@
 // The walkways. Each has a lane for every unit of its width, and arrows that say which way it runs.
 import shading { Quad, Rgb, Rgba, Vec2, abs, exp, fract, mix, saturate, smoothstep }
 import ../geometry { Segment }
-import ../hand { Hand, Target }
+import ../hand { Hand }
 import ../puzzle { Puzzle }
 import ../shown_line { ShownLine }
+import ../target { Target }
 import ../town { lane_width }
 import ./light { Setting, Shape, curb, gold, hunt_color, line_color, paving, with_shadow }
 

@@ -1,8 +1,8 @@
 import shading { vec2 }
 import test_tabs { BoundingBox, css, wait }
 import ../draw/railways
-import ../hand { target_at }
 import ../helpers/boxes { boxes, expect_apart, expect_clear_of, expect_on_screen }
+import ../helpers/layouts { close_up, target_at }
 import ../helpers/names { close }
 import ../helpers/visitor { visit }
 import ../lessons { Lesson }
@@ -106,7 +106,7 @@ test "a click or a drag on a tag does what it would do without it" {
     .map(it => town.lens.to_town(vec2(F32(it.x) + 3, F32(it.y) + 3)))
   var puzzle = Puzzle(:riverside)
   for gate in ["Bandstand", "Terrace", "Arcade", "Orchard"] { close(edit puzzle, gate, "Stadium") }
-  at = corners.first_where(it => target_at(puzzle, it) is :holder(_))
+  at = corners.first_where(it => target_at(close_up(puzzle), it) is :holder(_))
     else panic("no tag is over a walkway")
   town.drag((at.x, at.y), (at.x, at.y))
   expect town.budget() == "24 spare + 103 built = 127"

@@ -2,8 +2,8 @@
 import page
 import shading { Vec2, vec2 }
 import extra/gestures
-import ../hand { Hand, Target }
-import ../layout
+import ../hand { Hand }
+import ../target { Aim, Target, target_of }
 import ./patches
 import ./session
 
@@ -72,16 +72,14 @@ fn release(is_tap: Bool) {
 }
 
 fn point(event: PointerEvent) {
-  pixel = vec2(F32(event.x), F32(event.y))
-  @student.at = session.framing.to_town(pixel)
-  @student.over = if is_on("#spare-pile", event) {
-    :holder(:spare)
-  } else if is_on(".unnamed:focus-visible", event) {
-    // This name has no patch, and is shown over the rest while it has the focus.
-    @last_focused
-  } else {
-    layout.target_under(patches.layout, patches.names, pixel)
+  aim = Aim {
+    pixel: vec2(F32(event.x), F32(event.y)),
+    is_on_pile: is_on("#spare-pile", event),
+    focused: if is_on(".unnamed:focus-visible", event) { @last_focused } else { none },
   }
+
+  @student.at = session.framing.to_town(aim.pixel)
+  @student.over = target_of(aim, patches.layout, patches.names)
 }
 
 fn is_on(selector: Str, event: PointerEvent) -> Bool {
