@@ -63,7 +63,7 @@ fn effect_of(before: Flow, after: Flow, from: Holder, to: Holder) -> Effect {
   if after.total > before.total {
     if after.is_near == before.is_near { return :line_stayed }
 
-    // A dead end can change sides without changing which walkways are marked.
+    // A plaza that's cut off can change sides without changing which walkways are marked.
     return if after.marked.all(id => leads_out(before, :walkway(id))) {
       :same_place
     } else {
@@ -78,7 +78,7 @@ fn effect_of(before: Flow, after: Flow, from: Holder, to: Holder) -> Effect {
 
   if leads_out(before, from) { return :along_line }
 
-  // A new walkway to a dead end only brings that plaza behind the line.
+  // A new walkway to a plaza that's cut off only brings that behind the line.
   if Set.of(after.marked) == Set.of(before.marked) { :no_help(id) } else { :leapt_to_tie }
 }
 
@@ -109,6 +109,11 @@ pub fn describe_ending(day: MatchDay) -> Text {
     return "Full house! Everyone {got_in}. The next crowd is on its way."
   }
 
-  left_out = if day.stranded() == 1 { "1 was" } else { "{day.stranded().with_commas()} were" }
+  left_out = if day.fans_cut_off() == 1 {
+    "1 was"
+  } else {
+    "{day.fans_cut_off().with_commas()} were"
+  }
+
   "Kick-off! {day.inside().with_commas()} {got_in}, and {left_out} cut off. The next crowd is on its way."
 }

@@ -50,7 +50,7 @@ test "the goal is announced once, as it's reached" {
   expect not describe(puzzle, puzzle, upper, pond).contains("goal")
 }
 
-test "the line isn't said to leap when only a dead end changes sides" {
+test "the line isn't said to leap when only a plaza that's cut off changes sides" {
   var puzzle = Puzzle(:village)
   church: Holder = :walkway(walkway(puzzle, "Market", "Church"))
   pond: Holder = :walkway(walkway(puzzle, "Market", "Pond"))

@@ -2,7 +2,7 @@
 import ./puzzle { Puzzle }
 import ./rules/crowd { Crowd, fan_count, has_adapted }
 import ./rules/endings { nobody_is_coming, waiting_cut_off }
-import ./rules/stewards { Stewards, spares_dead_ends }
+import ./rules/stewards { Stewards, skips_cut_off_stations }
 import ./rules/ways { has_way }
 
 // A town opens this many beats into the evening, so that there's already a crowd to see.
@@ -56,13 +56,13 @@ pub fn MatchDay.is_cut_off(self, place: Size) -> Bool {
   require place < @crowd.queues.size
   claim result == not has_way(@crowd.network, place)
 
-  @stewards.is_dead_end[place]
+  @stewards.is_cut_off[place]
 }
 
-pub fn MatchDay.stranded(self) -> Int {
+pub fn MatchDay.fans_cut_off(self) -> Int {
   claim result == waiting_cut_off(@crowd)
 
-  @stewards.stranded(@crowd)
+  @stewards.fans_cut_off(@crowd)
 }
 
 // Every fan is inside or cut off. It can turn false again, if a way is opened for some of them.
@@ -70,7 +70,7 @@ pub fn MatchDay.is_over(self) -> Bool {
   claim result == nobody_is_coming(@crowd)
   claim if result { @inside() + waiting_cut_off(@crowd) == 80_000 }
 
-  settled = @inside() + @stranded()
+  settled = @inside() + @fans_cut_off()
   proof endings.two_counts_tell(@crowd)
   settled == fan_count
 }
@@ -78,7 +78,7 @@ pub fn MatchDay.is_over(self) -> Bool {
 // The count of beats stops while the evening is over.
 pub fn MatchDay.pass(edit self, beats: F32) {
   claim @crowd.network == old @crowd.network and @stewards == old @stewards
-  claim spares_dead_ends(old @crowd, @crowd)
+  claim skips_cut_off_stations(old @crowd, @crowd)
   claim if old @is_over() { @crowd == old @crowd and @beats == old @beats }
 
   @partial += beats

@@ -82,10 +82,10 @@ test "the evening ends without the fans who are cut off, and goes on if a way is
   var puzzle = Puzzle(:village), day = under_way(Puzzle(:village))
   close(edit puzzle, "Lower", "Pond")
   day.reroute(puzzle)
-  expect (puzzle.flow.total, day.stranded()) == (5, 852)
+  expect (puzzle.flow.total, day.fans_cut_off()) == (5, 852)
   day.pass(20_000)
   expect day.is_over() and not day.is_full() and day.crowd.on_trains() == 0
-  expect (day.inside(), day.stranded()) == (79_148, 852)
+  expect (day.inside(), day.fans_cut_off()) == (79_148, 852)
 
   last_beat = day.beats
   day.pass(1000)
@@ -103,7 +103,7 @@ test "those who were walking to a plaza as it was cut off are left there too" {
   day.reroute(puzzle)
   day.pass(20_000)
   expect puzzle.flow.total == 6
-  expect day.is_over() and (day.inside(), day.stranded()) == (79_502, 498)
+  expect day.is_over() and (day.inside(), day.fans_cut_off()) == (79_502, 498)
 }
 
 test "the evening waits while every station is cut off" {
@@ -132,7 +132,7 @@ test "at the adviser's best in Riverside, one evening ends without some, and the
 
   day.pass(5000)
   expect puzzle.flow.total == 31
-  expect day.is_over() and day.stranded() > 0 and day.inside() + day.stranded() == 80_000
+  expect day.is_over() and day.fans_cut_off() > 0 and day.inside() + day.fans_cut_off() == 80_000
 
   var next = MatchDay(puzzle)
   next.pass(5000)
@@ -158,7 +158,7 @@ test "whatever a student does, each fan ends up inside or cut off, and just once
   }
 
   day.pass(F32(day.crowd.on_trains() / max(puzzle.flow.total, 1) + 12_000))
-  expect day.inside() + day.stranded() == day.crowd.origins.size
+  expect day.inside() + day.fans_cut_off() == day.crowd.origins.size
   expect day.is_over() == (puzzle.flow.total > 0)
   expect Set.of(day.crowd.queues.flat_map(queue => queue)).size == day.crowd.origins.size
 }

@@ -180,7 +180,7 @@ test "those who are cut off stay for the match, and the next evening starts with
   expect world.day.crowd.queues[lower].count(fan => is_at_place(world, lower, dots[fan])) == 852
 
   world.step(0.25, 5)
-  expect (world.day.beats, world.day.crowd.on_trains(), world.day.stranded()) == (0, 80_000, 0)
+  expect (world.day.beats, world.day.crowd.on_trains(), world.day.fans_cut_off()) == (0, 80_000, 0)
   expect has_cues_for(world.fans, world.day.crowd)
 }
 

@@ -5,7 +5,7 @@ import ../match_day { MatchDay }
 import ../tags { Tag, all_in, on_show }
 import ./session
 
-pub data Tally { inside: Int = 0, arriving: Int = 0, stranded: Int = 0, beats: Int = 0 }
+pub data Tally { inside: Int = 0, arriving: Int = 0, fans_cut_off: Int = 0, beats: Int = 0 }
 
 pub var tally = Tally {}
 
@@ -31,7 +31,7 @@ pub fn follow(day: MatchDay) {
   @tally = Tally {
     inside: day.inside(),
     arriving: day.arriving,
-    stranded: day.stranded(),
+    fans_cut_off: day.fans_cut_off(),
     beats: day.beats,
   }
 }

@@ -84,7 +84,7 @@ view Attendance() {
     <p><strong>{tally.inside.with_commas()}</strong>" of {fan_count.with_commas()} inside"</p>
     <progress aria-label="Fans inside" max={fan_count} value={tally.inside}></progress>
     <p class="caption">
-      if tally.stranded > 0 { <em>"{tally.stranded.with_commas()} cut off · "</em> }
+      if tally.fans_cut_off > 0 { <em>"{tally.fans_cut_off.with_commas()} cut off · "</em> }
       <span class="arriving">"{tally.arriving} got in"</span>
       " on beat {tally.beats.with_commas()}"
       if tally.arriving > session.current.flow.total { ", from a backlog" }

@@ -5,7 +5,7 @@ import graph
 import ./crowd { Crowd }
 import ./flow { Flow }
 import ./network { Network, max_width }
-import ./ways { dead_ends, has_way }
+import ./ways { which_are_cut_off, has_way }
 
 // Trains keep this many fans waiting at each station.
 const station_room = 520
@@ -25,12 +25,12 @@ data Sign { walkway: Size, share: Int, is_drain: Bool }
 
 // The signs are in order, from the shortest way to the stadium to the longest. The first fan in a
 // queue follows the flow or gets nearer, so the last few can't walk in circles.
-pub type Stewards { signs: List<Sign>, pub readonly is_dead_end: List<Bool>, doors: Int }
+pub type Stewards { signs: List<Sign>, pub readonly is_cut_off: List<Bool>, doors: Int }
 
 // They know just which of this network's places are cut off.
 pub spec fn Stewards.know(self, network: Network) -> Bool {
-  @is_dead_end.size == network.places.size
-    and every place, is_dead_end in @is_dead_end { is_dead_end == not has_way(network, place) }
+  @is_cut_off.size == network.places.size
+    and every place, is_cut_off in @is_cut_off { is_cut_off == not has_way(network, place) }
 }
 
 pub fn Stewards.new(flow: Flow, lengths: [Size]) -> Stewards {
@@ -56,7 +56,7 @@ pub fn Stewards.new(flow: Flow, lengths: [Size]) -> Stewards {
   ranked.sort_by(entry => entry.0)
   Stewards {
     signs: ranked.map(entry => entry.1),
-    is_dead_end: dead_ends(flow.network),
+    is_cut_off: which_are_cut_off(flow.network),
     doors: flow.total + spare_doors,
   }
 }
@@ -76,7 +76,7 @@ fn distances_to_stadium(network: Network, costs: [Int], can_take: fn(Size) -> Bo
 }
 
 // Whoever has got off a train in between did so at a station that has a way to the stadium.
-pub spec fn spares_dead_ends(before: Crowd, after: Crowd) -> Bool {
+pub spec fn skips_cut_off_stations(before: Crowd, after: Crowd) -> Bool {
   after.network == before.network
     and after.origins.size >= before.origins.size
     and every fan, station in after.origins {
@@ -91,10 +91,10 @@ pub spec fn spares_dead_ends(before: Crowd, after: Crowd) -> Bool {
 // Runs one beat. The trains pass by a station that's cut off.
 pub fn Stewards.direct(self, edit crowd: Crowd) {
   proved require @know(crowd.network)
-  claim spares_dead_ends(old crowd, crowd)
+  claim skips_cut_off_stations(old crowd, crowd)
 
   for place in 0..crowd.queues.size {
-    if crowd.network.places[place] != :station or @is_dead_end[place] { continue }
+    if crowd.network.places[place] != :station or @is_cut_off[place] { continue }
     for _ in 0..min(station_room - crowd.queues[place].size, @doors) { crowd.alight(place) }
   }
 
@@ -130,11 +130,11 @@ fn has_room(crowd: Crowd, place: Size) -> Bool {
   crowd.network.places[place] == :stadium or crowd.queues[place].size < junction_room
 }
 
-// How many fans are waiting where no walkway leads on to the stadium.
-pub fn Stewards.stranded(self, crowd: Crowd) -> Int {
+// How many fans are waiting at the places that are cut off.
+pub fn Stewards.fans_cut_off(self, crowd: Crowd) -> Int {
   var count = 0
   for place, queue in crowd.queues {
-    if @is_dead_end[place] { count += queue.size }
+    if @is_cut_off[place] { count += queue.size }
   }
 
   count

@@ -84,8 +84,8 @@ test "in any network, all who aren't cut off get in" (links: [Link; 16], jams: [
   var crowd = jammed(network_of(links), jams)
   stewards = direct_for(edit crowd, 0)
   for _ in 0..jams.sum() + 100 { crowd.beat(stewards.share_out(crowd)) }
-  expect crowd.queues[6].size + stewards.stranded(crowd) == jams.sum()
-  expect stewards.stranded(crowd) == stewards.stranded(jammed(crowd.network, jams))
+  expect crowd.queues[6].size + stewards.fans_cut_off(crowd) == jams.sum()
+  expect stewards.fans_cut_off(crowd) == stewards.fans_cut_off(jammed(crowd.network, jams))
 }
 
 test "the jam is just behind the cut, and moves when the cut does" {
@@ -107,14 +107,14 @@ test "every fan gets in exactly once, even if the walkways have a loop" {
 
 test "fans who are cut off wait, and go on when there's a way again" {
   var crowd = crowd_on([(0, 2, 4), (1, 2, 4), (2, 6, 1)])
-  expect direct_for(edit crowd, 100).stranded(crowd) == 0
+  expect direct_for(edit crowd, 100).fans_cut_off(crowd) == 0
 
   crowd.adapt_to(network_of([(0, 2, 4), (1, 2, 0), (2, 6, 12)]))
-  expect direct_for(edit crowd, 100).stranded(crowd) == crowd.queues[1].size
+  expect direct_for(edit crowd, 100).fans_cut_off(crowd) == crowd.queues[1].size
   stuck = crowd.queues[1][0]
 
   crowd.adapt_to(network_of([(0, 2, 4), (1, 2, 1), (2, 6, 12)]))
-  expect direct_for(edit crowd, 100).stranded(crowd) == 0
+  expect direct_for(edit crowd, 100).fans_cut_off(crowd) == 0
   expect crowd.queues[6].has(stuck)
 }
 

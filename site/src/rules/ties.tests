@@ -8,7 +8,7 @@ test "each walkway of an even corridor is a narrowest line, starting with the br
   expect List.filled_by(4, id => ties.marks(id)) == [true, true, false, true]
 }
 
-test "a dead end or an unused plaza makes no tie, and with no way through there's one line" {
+test "a plaza that's cut off or unused makes no tie, and with no way through there's one line" {
   expect marks_of(Ties(Flow(network_of([(0, 2, 3), (2, 6, 4), (2, 3, 1), (4, 6, 2)])))) == [[0]]
   expect marks_of(Ties(Flow(network_of([(0, 2, 3), (2, 6, 0)])))) == [[]]
 }

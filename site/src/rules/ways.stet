@@ -16,31 +16,31 @@ pub spec fn has_way(network: Network, place: Int) -> Bool {
 }
 
 // Says of each place whether it's cut off. It works back from the stadium, a walkway at a time.
-pub fn dead_ends(network: Network) -> List<Bool> {
+pub fn which_are_cut_off(network: Network) -> List<Bool> {
   claim result.size == network.places.size and not result[network.stadium()]
-  claim every place, is_dead_end in result { is_dead_end == not has_way(network, place) }
+  claim every place, is_cut_off in result { is_cut_off == not has_way(network, place) }
 
-  var is_dead_end = List.filled(network.places.size, true)
-  is_dead_end[network.stadium()] = false
+  var is_cut_off = List.filled(network.places.size, true)
+  is_cut_off[network.stadium()] = false
   prove is_way(network, network.stadium(), [])
   while network.walkways.find_where(
-    it => it.width > 0 and is_dead_end[it.from] and not is_dead_end[it.to]
+    it => it.width > 0 and is_cut_off[it.from] and not is_cut_off[it.to]
   ) is some(id) {
-    invariant every place, is_dead in is_dead_end { is_dead or has_way(network, place) }
+    invariant every place in 0..is_cut_off.size { is_cut_off[place] or has_way(network, place) }
 
     proof a_way_extends_back(network, id)
-    is_dead_end[network.walkways[id].from] = false
+    is_cut_off[network.walkways[id].from] = false
   }
 
-  prove every place in 0..is_dead_end.size {
+  prove every place in 0..is_cut_off.size {
     every route: Route {
-      not (is_dead_end[place] and is_way(network, place, route.walkways))
+      not (is_cut_off[place] and is_way(network, place, route.walkways))
     }
   } by {
-    no_way_leaves(network, is_dead_end, place, route.walkways)
+    no_way_leaves(network, is_cut_off, place, route.walkways)
   }
 
-  is_dead_end
+  is_cut_off
 }
 
 proof fn one_route_will_do(network: Network, place: Int, route: Route) {

@@ -4,10 +4,10 @@ import ../helpers/samples { Link, network_of }
 test "a closed walkway, a loop and a walkway that leads the wrong way are no way out" {
   network =
     network_of([(0, 2, 1), (2, 6, 1), (1, 3, 1), (3, 4, 1), (4, 3, 1), (4, 6, 0), (2, 5, 1)])
-  expect dead_ends(network) == [false, true, false, true, true, true, false]
+  expect which_are_cut_off(network) == [false, true, false, true, true, true, false]
 }
 
-test "the dead ends are the places from which a search never gets to the stadium" (
+test "the places that are cut off are those from which a search never gets to the stadium" (
   links: [Link; 10],
 ) {
   var open = List<(Int, Int)>()
@@ -16,5 +16,6 @@ test "the dead ends are the places from which a search never gets to the stadium
   }
 
   town = graph.Graph.from_edges(7, open) else panic("a walkway has no end")
-  expect dead_ends(network_of(links)) == List.filled_by(7, place => not town.reached([place])[6])
+  expect which_are_cut_off(network_of(links))
+    == List.filled_by(7, place => not town.reached([place])[6])
 }
