@@ -51,7 +51,7 @@ task play {
     last_frame = now
     graphics.resize_to_display(canvas)
     session.resize(vec2(F32(canvas.client_width), F32(canvas.client_height)))
-    world.follow(session.current, pointer.student, session.line)
+    world.follow(session.current, pointer.hand, session.line)
     world.step(seconds, seconds * clock.pace.beats_a_second)
     evening.follow(world.day)
     world.draw(canvas, session.framing)
@@ -72,9 +72,9 @@ view Page() {
 view Stage() {
   <div
     class="stage"
-    class.on-width={pointer.student.over is :holder(_)}
-    class.on-place={pointer.student.over is :place(_)}
-    class.carrying={pointer.student.held is :holder(_)}
+    class.on-width={pointer.hand.over is :holder(_)}
+    class.on-place={pointer.hand.over is :place(_)}
+    class.carrying={pointer.hand.held is :holder(_)}
     on.pointerdown={pointer.press(event)}
     on.pointermove={pointer.move(event)}
     on.pointerup={pointer.lift(event)}

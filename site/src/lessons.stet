@@ -1,6 +1,6 @@
 // The towns that there are to play with. Each has something to teach.
 import shading { vec2 }
-import ./town { Link, Site, Town }
+import ./town { NamedWalkway, Site, Town }
 
 // `slug` names the town in a link. `goal` is a flow to aim for, which the budget is enough to
 // reach.
@@ -46,7 +46,7 @@ fn riverside() -> Town {
     plaza("Terrace", 159, 7), stadium(164, 46),
   ]
 
-  links: List<Link> = [
+  walkways: List<NamedWalkway> = [
     ("North", "Clock", 6), ("North", "Market", 5), ("Central", "Market", 6),
     ("Central", "Fountain", 6), ("South", "Fountain", 4), ("South", "Tannery", 3),
     ("Clock", "Mill", 6), ("Market", "Mill", 4), ("Market", "Quay", 3), ("Fountain", "Quay", 3),
@@ -57,7 +57,7 @@ fn riverside() -> Town {
     ("Terrace", "Stadium", 4), ("Arcade", "Stadium", 7), ("Orchard", "Stadium", 5),
   ]
 
-  Town(sites, links, spare: 4, river_x: 86.0)
+  Town(sites, walkways, spare: 4, river_x: 86.0)
 }
 
 fn village() -> Town {
@@ -66,12 +66,12 @@ fn village() -> Town {
     plaza("Pond", 62, 60), plaza("Church", 96, 21), plaza("Orchard", 96, 66), stadium(140, 44),
   ]
 
-  links: List<Link> = [
+  walkways: List<NamedWalkway> = [
     ("Upper", "Market", 8), ("Lower", "Pond", 4), ("Market", "Pond", 2), ("Market", "Church", 3),
     ("Pond", "Orchard", 7), ("Church", "Stadium", 5), ("Orchard", "Stadium", 9),
   ]
 
-  Town(sites, links, spare: 3)
+  Town(sites, walkways, spare: 3)
 }
 
 fn wrong_way() -> Town {
@@ -83,7 +83,7 @@ fn wrong_way() -> Town {
     plaza("Orchard", 139, 77), stadium(164, 45),
   ]
 
-  links: List<Link> = [
+  walkways: List<NamedWalkway> = [
     ("Hill", "Tower", 8), ("Tower", "Library", 8), ("Library", "Museum", 7),
     ("Museum", "Terrace", 4), ("Terrace", "Stadium", 7), ("Hill", "Cross", 3), ("Vale", "Cross", 3),
     ("Cross", "Circus", 8), ("Circus", "Arcade", 9), ("Arcade", "Stadium", 10),
@@ -92,7 +92,7 @@ fn wrong_way() -> Town {
     ("Garden", "Orchard", 6), ("Orchard", "Stadium", 5), ("Garden", "Arcade", 2),
   ]
 
-  Town(sites, links, spare: 2)
+  Town(sites, walkways, spare: 2)
 }
 
 fn one_bridge() -> Town {
@@ -103,7 +103,7 @@ fn one_bridge() -> Town {
     plaza("Bandstand", 129, 24), plaza("Orchard", 130, 66), stadium(164, 45),
   ]
 
-  links: List<Link> = [
+  walkways: List<NamedWalkway> = [
     ("North", "Market", 10), ("South", "Fountain", 9), ("Market", "Mill", 4), ("Market", "Quay", 6),
     ("Fountain", "Quay", 6), ("Fountain", "Wharf", 3), ("Mill", "Quay", 3), ("Wharf", "Quay", 3),
     ("Quay", "Statue", 12), ("Statue", "Chapel", 2), ("Statue", "Boathouse", 3),
@@ -112,7 +112,7 @@ fn one_bridge() -> Town {
     ("Orchard", "Stadium", 5),
   ]
 
-  Town(sites, links, spare: 6, river_x: 88.0)
+  Town(sites, walkways, spare: 6, river_x: 88.0)
 }
 
 fn ring() -> Town {
@@ -125,7 +125,7 @@ fn ring() -> Town {
     plaza("Bandstand", 135, 29), stadium(95, 44),
   ]
 
-  links: List<Link> = [
+  walkways: List<NamedWalkway> = [
     ("Heath", "Clock", 6), ("Heath", "Market", 3), ("Harbor", "Market", 4),
     ("Harbor", "Tannery", 4), ("Clock", "Terrace", 2), ("Clock", "Arcade", 3),
     ("Market", "Arcade", 3), ("Market", "Fountain", 2), ("Tannery", "Fountain", 2),
@@ -136,5 +136,5 @@ fn ring() -> Town {
     ("Orchard", "Stadium", 3), ("Statue", "Stadium", 6), ("Bandstand", "Stadium", 4),
   ]
 
-  Town(sites, links)
+  Town(sites, walkways)
 }

@@ -18,8 +18,8 @@ pub const lane_width = 0.5
 
 pub data Site { name: Text, kind: Kind, at: Vec2 }
 
-// Where a walkway starts, where it ends and how wide it is.
-pub type Link = (Text, Text, Width)
+// A walkway that a town begins with: the names of its start and its end, and its width.
+pub type NamedWalkway = (Text, Text, Width)
 
 // The network has a walkway, perhaps of no width, wherever one could be drawn. `paths` says where
 // each of those runs. If there's a river, it winds down the town around `river_x`.
@@ -27,7 +27,7 @@ pub data Town { sites: List<Site>, paths: List<Segment>, network: Network, river
 
 pub fn Town.new(
   take sites: List<Site>,
-  links: [Link],
+  built: [NamedWalkway],
   spare: Size = 0,
   river_x: F32? = none,
 ) -> Town {
@@ -35,12 +35,15 @@ pub fn Town.new(
   for from, start in sites {
     for to, end in sites {
       paths.push(path_between(sites, from, to) else continue)
-      link = links.first_where(link => link.0 == start.name and link.1 == end.name)
-      walkways.push(Walkway { from, to, width: link.map(it => it.2) else 0 })
+      named = built.first_where(it => it.0 == start.name and it.1 == end.name)
+      walkways.push(Walkway { from, to, width: named.map(it => it.2) else 0 })
     }
   }
 
-  if walkways.count(walkway => walkway.width > 0) != links.size { panic("a link can't be built") }
+  if walkways.count(walkway => walkway.width > 0) != built.size {
+    panic("a walkway can't be built")
+  }
+
   Town { sites, paths, network: Network(sites.map(site => site.kind), walkways, spare), river_x }
 }
 

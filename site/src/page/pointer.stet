@@ -7,7 +7,7 @@ import ../target { Aim, Target, target_of }
 import ./patches
 import ./session
 
-pub var student = Hand {}
+pub var hand = Hand {}
 var pointers = gestures.Pointers.new()
 var last_focused: Target = :ground
 
@@ -15,7 +15,7 @@ pub fn press(event: PointerEvent) {
   if event.button != 0 { return }
   @pointers.press(event)
   point(event)
-  if @pointers.count() == 1 { @student.press() } else { let_go() }
+  if @pointers.count() == 1 { @hand.press() } else { let_go() }
 }
 
 pub fn move(event: PointerEvent) {
@@ -34,9 +34,9 @@ pub fn cancel(event: PointerEvent) {
   let_go()
 }
 
-pub fn leave() { @student.over = :ground }
+pub fn leave() { @hand.over = :ground }
 
-pub fn let_go() { @student.held = :ground }
+pub fn let_go() { @hand.held = :ground }
 
 // A right click narrows a walkway. A finger that rests before it drags sends the same event.
 pub fn narrow(event: PointerEvent) {
@@ -44,29 +44,27 @@ pub fn narrow(event: PointerEvent) {
   point(event)
   @pointers = gestures.Pointers.new()
   let_go()
-  if @student.over is :holder(from) { session.move(from, :spare) }
+  if @hand.over is :holder(from) { session.move(from, :spare) }
 }
 
 // From the keyboard, the focus stands in for the pointer, and Enter for a tap.
 pub fn focus(target: Target, at: Vec2) {
-  (@student.over, @student.at, @last_focused) = (target, at, target)
+  (@hand.over, @hand.at, @last_focused) = (target, at, target)
 }
 
 pub fn tap(target: Target) {
-  @student.over = target
-  @student.press()
+  @hand.over = target
+  @hand.press()
   release(true)
 }
 
 fn release(is_tap: Bool) {
-  if is_tap and session.is_hunting and @student.held is :place(place) {
+  if is_tap and session.is_hunting and @hand.held is :place(place) {
     let_go()
     return session.change_side(place)
   }
 
-  chosen = @student.release(session.current, is_tap) catch refusal {
-    return session.refuse(refusal)
-  }
+  chosen = @hand.release(session.current, is_tap) catch refusal { return session.refuse(refusal) }
 
   if chosen is some(it) { session.move(it.from, it.to) }
 }
@@ -78,8 +76,8 @@ fn point(event: PointerEvent) {
     focused: if is_on(".unnamed:focus-visible", event) { @last_focused } else { none },
   }
 
-  @student.at = session.framing.to_town(aim.pixel)
-  @student.over = target_of(aim, patches.layout, patches.names)
+  @hand.at = session.framing.to_town(aim.pixel)
+  @hand.over = target_of(aim, patches.layout, patches.names)
 }
 
 fn is_on(selector: Str, event: PointerEvent) -> Bool {

@@ -1,6 +1,6 @@
 import graph
 import random
-import ../helpers/samples { Link, Place, network_of }
+import ../helpers/samples { Place, SampleWalkway, network_of }
 import ./network { Width }
 
 test "the narrowest place needn't be at either end" {
@@ -31,25 +31,25 @@ test "with no way through, nothing flows and nothing is marked" {
 }
 
 // Tries every cut, and takes the narrowest. Of those that tie, it takes the smallest near side.
-fn expect_the_nearest_least_cut(links: [Link]) {
+fn expect_the_nearest_least_cut(walkways: [SampleWalkway]) {
   // There's a bit for each place on the near side, and the stations have the lowest two.
   cuts = List.filled_by(16, junctions => {
     is_near = List.filled_by(7, place => (((junctions << 2) | 3) >> place) & 1 == 1)
-    crossed = List.filled_by(links.size, id => Size(id)).filter(id => {
-      (from, to, width) = links[id]
+    crossed = List.filled_by(walkways.size, id => Size(id)).filter(id => {
+      (from, to, width) = walkways[id]
       width > 0 and is_near[from] and not is_near[to]
     })
 
-    (crossed.sum(id => links[id].2), is_near, crossed)
+    (crossed.sum(id => walkways[id].2), is_near, crossed)
   })
 
-  flow = Flow(network_of(links))
+  flow = Flow(network_of(walkways))
   expect cuts.min_by(((width, is_near, _)) => (width, is_near.count(it => it)))
     == (flow.total, flow.is_near, flow.marked)
 }
 
-test "the flow equals the least cut, as found by trying them all" (links: List<Link>) {
-  expect_the_nearest_least_cut(links)
+test "the flow equals the least cut, as found by trying them all" (walkways: List<SampleWalkway>) {
+  expect_the_nearest_least_cut(walkways)
 }
 
 test "where equal widths make many cuts tie, the nearest is marked" (ends: [(Place, Place); 16]) {
@@ -60,11 +60,11 @@ test "where equal widths make many cuts tie, the nearest is marked" (ends: [(Pla
 test "the walkways that carry fans never form a loop" (seed: u16) {
   var rng = random.new(seed)
   for _ in 0..50 {
-    links =
+    walkways =
       List.filled_by(20, _ => (Place(rng.below(7)), Place(rng.below(7)), Width(rng.below(13))))
-    flow = Flow(network_of(links))
+    flow = Flow(network_of(walkways))
     var used = List<(Int, Int)>()
-    for id, (from, to, _) in links {
+    for id, (from, to, _) in walkways {
       if flow.loads[id] > 0 { used.push((from, to)) }
     }
 

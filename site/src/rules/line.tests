@@ -1,4 +1,4 @@
-import ../helpers/samples { Link, network_of }
+import ../helpers/samples { SampleWalkway, network_of }
 
 test "a line counts the width that leads out, and nothing for a backward or a closed walkway" {
   flow = Flow(network_of([(0, 2, 8), (2, 3, 2), (1, 3, 4), (3, 6, 7), (2, 6, 3), (3, 4, 0)]))
@@ -9,10 +9,10 @@ test "a line counts the width that leads out, and nothing for a backward or a cl
 }
 
 test "any line's sum is the flow, plus what's unused, plus what comes back" (
-  links: [Link; 12],
+  walkways: [SampleWalkway; 12],
   junctions: [Bool; 4],
 ) {
-  flow = Flow(network_of(links))
+  flow = Flow(network_of(walkways))
   line = Line(flow, [true, true] + junctions + [false])
   expect line.width == flow.total + line.unused + line.coming_back
   expect line.unused >= 0 and line.coming_back >= 0

@@ -1,6 +1,6 @@
 import random
 import ../helpers/models { has_room_ahead }
-import ../helpers/samples { Link, network_of }
+import ../helpers/samples { SampleWalkway, network_of }
 import ../helpers/student { play_at_random }
 import ../lessons { Lesson }
 import ../puzzle { Puzzle }
@@ -12,12 +12,14 @@ fn direct_for(edit crowd: Crowd, beats: Int) -> Stewards {
   stewards
 }
 
-fn crowd_on(links: [Link]) -> Crowd {
-  Crowd(network_of(links), List.filled_by(links.size, id => Size(1 + id % 3)))
+fn crowd_on(walkways: [SampleWalkway]) -> Crowd {
+  Crowd(network_of(walkways), List.filled_by(walkways.size, id => Size(1 + id % 3)))
 }
 
-test "once the crowd settles, it arrives at exactly the greatest flow" (links: [Link; 16]) {
-  var crowd = crowd_on(links)
+test "once the crowd settles, it arrives at exactly the greatest flow" (
+  walkways: [SampleWalkway; 16],
+) {
+  var crowd = crowd_on(walkways)
   _ = direct_for(edit crowd, 200)
   before = crowd.queues[6].size
   _ = direct_for(edit crowd, 10)
@@ -62,8 +64,11 @@ fn expect_jams_to_drain(network: Network, jams: [Int]) {
 // Some are over the size at which nobody presses on toward a junction.
 type Jam = Int where 0 <= it <= 300
 
-test "in any network, every jam with room ahead drains" (links: [Link; 16], jams: [Jam; 4]) {
-  expect_jams_to_drain(network_of(links), [0, 0, jams[0], jams[1], jams[2], jams[3]])
+test "in any network, every jam with room ahead drains" (
+  walkways: [SampleWalkway; 16],
+  jams: [Jam; 4],
+) {
+  expect_jams_to_drain(network_of(walkways), [0, 0, jams[0], jams[1], jams[2], jams[3]])
 }
 
 test "a jam with room ahead drains at each plaza of each town, however it has been changed" {
@@ -80,8 +85,11 @@ test "a jam with room ahead drains at each plaza of each town, however it has be
   }
 }
 
-test "in any network, all who aren't cut off get in" (links: [Link; 16], jams: [Jam; 6]) {
-  var crowd = jammed(network_of(links), jams)
+test "in any network, all who aren't cut off get in" (
+  walkways: [SampleWalkway; 16],
+  jams: [Jam; 6],
+) {
+  var crowd = jammed(network_of(walkways), jams)
   stewards = direct_for(edit crowd, 0)
   for _ in 0..jams.sum() + 100 { crowd.beat(stewards.share_out(crowd)) }
   expect crowd.queues[6].size + stewards.fans_cut_off(crowd) == jams.sum()

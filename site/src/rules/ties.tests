@@ -1,5 +1,5 @@
 import ../helpers/models { expect_every_narrowest_line_once, marks_of }
-import ../helpers/samples { Link, Place, network_of }
+import ../helpers/samples { Place, SampleWalkway, network_of }
 import ./network { Width }
 
 test "each walkway of an even corridor is a narrowest line, starting with the bright one" {
@@ -13,8 +13,10 @@ test "a plaza that's cut off or unused makes no tie, and with no way through the
   expect marks_of(Ties(Flow(network_of([(0, 2, 3), (2, 6, 0)])))) == [[]]
 }
 
-test "the lines are those that are found by trying every set of plazas" (links: List<Link>) {
-  expect_every_narrowest_line_once(network_of(links))
+test "the lines are those that are found by trying every set of plazas" (
+  walkways: List<SampleWalkway>,
+) {
+  expect_every_narrowest_line_once(network_of(walkways))
 }
 
 test "none is missed or counted twice where equal widths make many tie" (

@@ -1,5 +1,5 @@
 import graph
-import ../helpers/samples { Link, network_of }
+import ../helpers/samples { SampleWalkway, network_of }
 
 test "a closed walkway, a loop and a walkway that leads the wrong way are no way out" {
   network =
@@ -8,14 +8,14 @@ test "a closed walkway, a loop and a walkway that leads the wrong way are no way
 }
 
 test "the places that are cut off are those from which a search never gets to the stadium" (
-  links: [Link; 10],
+  walkways: [SampleWalkway; 10],
 ) {
   var open = List<(Int, Int)>()
-  for (from, to, width) in links {
+  for (from, to, width) in walkways {
     if width > 0 { open.push((from, to)) }
   }
 
   town = graph.Graph.from_edges(7, open) else panic("a walkway has no end")
-  expect which_are_cut_off(network_of(links))
+  expect which_are_cut_off(network_of(walkways))
     == List.filled_by(7, place => not town.reached([place])[6])
 }
