@@ -64,7 +64,7 @@ fn effect_of(before: Flow, after: Flow, from: Holder, to: Holder) -> Effect {
     if after.is_near == before.is_near { return :line_stayed }
 
     // A plaza that's cut off can change sides without changing which walkways are marked.
-    return if after.marked.all(id => leads_out(before, :walkway(id))) {
+    return if after.marked.all(id => crosses_bright_line(before, id)) {
       :same_place
     } else {
       :leapt
@@ -72,20 +72,19 @@ fn effect_of(before: Flow, after: Flow, from: Holder, to: Holder) -> Effect {
   }
 
   :walkway(id) = to else return :spared
-  if not leads_out(before, to) {
+  if not crosses_bright_line(before, id) {
     return if Ties(before).marks(id) { :tied(id) } else { :no_help(id) }
   }
 
-  if leads_out(before, from) { return :along_line }
+  if from is :walkway(donor) and crosses_bright_line(before, donor) { return :along_line }
 
   // A new walkway to a plaza that's cut off only brings that behind the line.
   if Set.of(after.marked) == Set.of(before.marked) { :no_help(id) } else { :leapt_to_tie }
 }
 
-fn leads_out(flow: Flow, holder: Holder) -> Bool {
-  :walkway(id) = holder else return false
-  walkway = flow.network.walkways[id]
-  flow.is_near[walkway.from] and not flow.is_near[walkway.to]
+// It crosses toward the stadium. It may be closed, and so not be marked.
+fn crosses_bright_line(flow: Flow, id: Size) -> Bool {
+  flow.network.walkways[id].leads_out(flow.is_near)
 }
 
 pub fn introduce_hunt(hunt: Hunt) -> Text {

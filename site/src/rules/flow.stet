@@ -370,7 +370,7 @@ fn walkways_out(network: Network, is_near: [Bool]) -> List<Size> {
 
   var found = List<Size>()
   for id, walkway in network.walkways {
-    if walkway.width > 0 and is_near[walkway.from] and not is_near[walkway.to] { found.push(id) }
+    if walkway.width > 0 and walkway.leads_out(is_near) { found.push(id) }
   }
 
   found

@@ -12,6 +12,10 @@ pub type Kind = station | junction | stadium
 // closed, has a width of 0. So drawing one is just another move of width.
 pub data Walkway { from: Size, to: Size, width: Width }
 
+// Whether it starts behind a line and ends beyond it. The claims have their own `leads_out`, in
+// cuts.stet, which is kept apart so that they check this one.
+pub fn Walkway.leads_out(self, is_near: [Bool]) -> Bool { is_near[@from] and not is_near[@to] }
+
 // Somewhere that a unit of width can be.
 pub type Holder = spare | walkway(Size)
 

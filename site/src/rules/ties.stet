@@ -134,7 +134,7 @@ fn wastes_width(flow: Flow, is_near: [Bool], is_far: [Bool]) -> Bool {
 // An open walkway that leads out to a place which isn't yet on either side.
 fn next_to_decide(flow: Flow, is_near: [Bool], is_far: [Bool]) -> Size? {
   flow.network.walkways.find_where(
-    it => it.width > 0 and is_near[it.from] and not is_near[it.to] and not is_far[it.to]
+    it => it.width > 0 and it.leads_out(is_near) and not is_far[it.to]
   )
 }
 
@@ -151,7 +151,7 @@ pub fn Ties.marks(self, id: Size) -> Bool {
   }
 
   walkway = @flow.network.walkways[id]
-  walkway.width > 0 and @lines.any(is_near => is_near[walkway.from] and not is_near[walkway.to])
+  walkway.width > 0 and @lines.any(is_near => walkway.leads_out(is_near))
 }
 
 // Which of the ties marks the same walkways as this line, if it's a narrowest one.
@@ -165,10 +165,8 @@ pub fn Ties.position_of(self, line: Line) -> Size? {
   if not line.is_narrowest() { return none }
 
   // They're equally wide, so one that marks all of the line's walkways marks no others.
-  found = @lines.find_where(is_near => line.marked.all(id => {
-    walkway = @flow.network.walkways[id]
-    is_near[walkway.from] and not is_near[walkway.to]
-  }))
+  walkways = @flow.network.walkways
+  found = @lines.find_where(is_near => line.marked.all(id => walkways[id].leads_out(is_near)))
 
   if found is some(position) {
     proof cuts.more_marks_are_wider(@flow.network, line.is_near, @lines[position], @flow.loads.size)
