@@ -28,11 +28,14 @@ pub fn Ushers.new(station_count: Size) -> Ushers {
 pub fn Ushers.show_in(edit self, station: Size) -> Size {
   var chosen = station
   if @filled[station] == @fewest + longest_lead {
+    var emptiest = station
     for section, count in @filled {
-      if count < @filled[chosen] { chosen = section }
+      if count < @filled[emptiest] { emptiest = section }
     }
 
-    if @filled[chosen] > @fewest { (@fewest, chosen) = (@filled[chosen], station) }
+    // `fewest` may be out of date. If the others have caught up since, the limit rises with it, and
+    // the fan's own section has room after all.
+    if @filled[emptiest] > @fewest { @fewest = @filled[emptiest] } else { chosen = emptiest }
   }
 
   @filled[chosen] += 1

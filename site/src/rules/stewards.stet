@@ -4,7 +4,7 @@
 import graph
 import ./crowd { Crowd }
 import ./flow { Flow }
-import ./network { Network, max_width }
+import ./network { Network, Walkway, max_width }
 import ./ways { which_are_cut_off, has_way }
 
 // Trains keep this many fans waiting at each station.
@@ -19,8 +19,7 @@ const junction_room = 260
 // A walkway that the flow doesn't use counts as this much longer, so it's a last resort.
 const detour = 100_000
 
-// `share` is the walkway's load in the greatest flow. A drain has lanes that the flow leaves spare,
-// and leads nearer to the stadium by way of such lanes alone.
+// `share` is the walkway's load in the greatest flow.
 data Sign { walkway: Size, share: Int, is_drain: Bool }
 
 // The signs are in order, from the shortest way to the stadium to the longest. The first fan in a
@@ -36,31 +35,52 @@ pub spec fn Stewards.know(self, network: Network) -> Bool {
 pub fn Stewards.new(flow: Flow, lengths: [Size]) -> Stewards {
   claim result.know(flow.network)
 
-  costs =
-    List.filled_by(lengths.size, id => lengths[id] + if flow.loads[id] > 0 { 0 } else { detour })
-  spare_lanes = List.filled_by(lengths.size, id => flow.network.walkways[id].width - flow.loads[id])
-  distances = distances_to_stadium(flow.network, costs, id => flow.network.walkways[id].width > 0)
-  by_spare_lanes = distances_to_stadium(flow.network, costs, id => spare_lanes[id] > 0)
-  var ranked = List<(Int, Sign)>()
-  for id, walkway in flow.network.walkways {
-    (some(behind), some(ahead)) = (distances[walkway.from], distances[walkway.to]) else continue
-    share = flow.loads[id]
-    is_drain = spare_lanes[id] > 0
-      and (by_spare_lanes[walkway.from], by_spare_lanes[walkway.to]) is (some(here), some(there))
-      and there < here
-    if walkway.width > 0 and behind > 0 and (share > 0 or is_drain or ahead < behind) {
-      ranked.push((costs[id] + ahead, Sign { walkway: id, share, is_drain }))
-    }
-  }
-
-  ranked.sort_by(entry => entry.0)
   Stewards {
-    signs: ranked.map(entry => entry.1),
+    signs: signs_for(flow, costs_of(flow, lengths)),
     is_cut_off: which_are_cut_off(flow.network),
     doors: flow.total + spare_doors,
   }
 }
 
+// How long each walkway counts as.
+fn costs_of(flow: Flow, lengths: [Size]) -> List<Int> {
+  List.filled_by(lengths.size, id => lengths[id] + if flow.loads[id] > 0 { 0 } else { detour })
+}
+
+// An open walkway gets a sign if the flow uses it, it's a drain, or it leads nearer to the stadium.
+fn signs_for(flow: Flow, costs: [Int]) -> List<Sign> {
+  distances = distances_to_stadium(flow.network, costs, id => flow.network.walkways[id].width > 0)
+  is_drain = which_are_drains(flow, costs)
+  var ranked = List<(Int, Sign)>()
+  for id, walkway in flow.network.walkways {
+    if walkway.width == 0 or flow.network.places[walkway.from] == :stadium { continue }
+    rest_of_way = distances[walkway.to] else continue
+    sign = Sign { walkway: id, share: flow.loads[id], is_drain: is_drain[id] }
+    if sign.share > 0 or sign.is_drain or leads_nearer(walkway, distances) {
+      ranked.push((costs[id] + rest_of_way, sign))
+    }
+  }
+
+  ranked.sort_by(((whole_way, _)) => whole_way)
+  ranked.map(((_, sign)) => sign)
+}
+
+// A drain has lanes that the flow leaves spare, and leads nearer to the stadium by way of such
+// lanes alone.
+fn which_are_drains(flow: Flow, costs: [Int]) -> List<Bool> {
+  walkways = flow.network.walkways
+  has_spare = List.filled_by(walkways.size, id => flow.loads[id] < walkways[id].width)
+  distances = distances_to_stadium(flow.network, costs, id => has_spare[id])
+  List.filled_by(walkways.size, id => has_spare[id] and leads_nearer(walkways[id], distances))
+}
+
+fn leads_nearer(walkway: Walkway, distances: [Int?]) -> Bool {
+  distances[walkway.from] is some(from_start)
+    and distances[walkway.to] is some(from_end)
+    and from_end < from_start
+}
+
+// For each place, the least cost of a way by the walkways that can be taken, if it has one.
 fn distances_to_stadium(network: Network, costs: [Int], can_take: fn(Size) -> Bool) -> List<Int?> {
   places = network.places
   var backward = List<(Int, Int)>(), open_costs = List<u32>()
@@ -101,8 +121,8 @@ pub fn Stewards.direct(self, edit crowd: Crowd) {
   crowd.beat(@share_out(crowd))
 }
 
-// Draining comes before pressing on, which could otherwise lead a jam's spare fans back round to
-// it.
+// A queue is dealt out in three turns, in this order. Draining comes before pressing on, which
+// could otherwise lead a jam's spare fans back round to it.
 type Turn = flowing | draining | pressing_on
 
 // Deals out each queue a lane at a time, so that a short one is shared among its walkways.
@@ -110,20 +130,29 @@ fn Stewards.share_out(self, crowd: Crowd) -> List<Size> {
   var wanted = List.filled(crowd.walking.size, Size(0))
   var waiting = crowd.queues.map(queue => queue.size)
   for turn in Turn.all {
+    lanes = @signs.map(sign => sign.lanes_in(turn, crowd))
     for _ in 0..max_width {
-      for sign in @signs {
-        walkway = crowd.network.walkways[sign.walkway]
-        may_fill = turn == :pressing_on or (turn == :draining and sign.is_drain)
-        limit = if may_fill and has_room(crowd, walkway.to) { walkway.width } else { sign.share }
-
-        if waiting[walkway.from] == 0 or wanted[sign.walkway] >= limit { continue }
-        waiting[walkway.from] -= 1
+      for k, sign in @signs {
+        if wanted[sign.walkway] >= lanes[k] { continue }
+        start = crowd.network.walkways[sign.walkway].from
+        if waiting[start] == 0 { continue }
+        waiting[start] -= 1
         wanted[sign.walkway] += 1
       }
     }
   }
 
   wanted
+}
+
+// How many of its walkway's lanes may be in use by the end of this turn.
+fn Sign.lanes_in(self, turn: Turn, crowd: Crowd) -> Int {
+  walkway = crowd.network.walkways[@walkway]
+  match turn {
+    :flowing => @share
+    :draining => if @is_drain and has_room(crowd, walkway.to) { walkway.width } else { @share }
+    :pressing_on => if has_room(crowd, walkway.to) { walkway.width } else { @share }
+  }
 }
 
 fn has_room(crowd: Crowd, place: Size) -> Bool {
