@@ -27,8 +27,20 @@ pub fn Patch.distance_to(self, pixel: Vec2) -> F32 {
 // A town as it stands in the window. A hunt matters here because it changes the labels' sizes.
 pub data Layout { puzzle: Puzzle, lens: Lens, is_hunting: Bool }
 
+// As a window shrinks, the words give way in two steps. First the type gets smaller, since it
+// doesn't shrink with the town. Then names leave their usual spots. Both limits are pixels a pace:
+// every town has more than the first in a window of 1000 by 600, and less than the second on a
+// phone of 932 by 430.
+const least_scale_for_large_type = 4.5
+const least_scale_for_usual_spots = 4.0
+
+// In a tall window a station's usual spot is on its tracks, so that counts as cramped too.
+pub fn Layout.is_cramped(self) -> Bool {
+  @lens.is_tall or @lens.scale < least_scale_for_usual_spots
+}
+
 pub fn Layout.font_size(self) -> F32 {
-  if @lens.scale < 4.5 { 10 } else { 13 }
+  if @lens.scale < least_scale_for_large_type { 10 } else { 13 }
 }
 
 // Fonts differ, so these sizes are a little more than labels.css needs.

@@ -10,3 +10,21 @@ test "every place is in the window, clear of the panels, and under the pointer t
     expect (lens.to_town(pixel) - site.at).length() < 0.01
   }
 }
+
+test "each layout of the panels is picked in the windows that it's for" {
+  (width, height, panels) = each(
+    (559, 320, Panels.stacked),
+    (720, 720, Panels.stacked),
+    (560, 320, Panels.tight_sideways),
+    (640, 280, Panels.sideways),
+    (839, 500, Panels.sideways),
+    (1400, 359, Panels.sideways),
+    (840, 360, Panels.low),
+    (839, 501, Panels.narrow),
+    (1001, 501, Panels.long_remark),
+    (1000, 501, Panels.roomy),
+    (1400, 900, Panels.roomy),
+  )
+
+  expect panels_in(vec2(F32(width), F32(height))) == panels
+}

@@ -18,7 +18,7 @@ pub fn name_patches(layout: Layout, tags: [Patch]) -> Map<Size, Patch> {
   for place, site in layout.puzzle.town.sites {
     if site.kind == :stadium { continue }
     usual = Patch { middle: name_position(layout, site), size: name_size(layout, site) }
-    fits = not is_cramped(layout.lens) and usual.is_clear_of(labels)
+    fits = not layout.is_cramped() and usual.is_clear_of(labels)
     found = if fits { usual } else { spot_for_name(layout, site, taken) }
     patch = found else continue
     patches[place] = patch
@@ -27,9 +27,6 @@ pub fn name_patches(layout: Layout, tags: [Patch]) -> Map<Size, Patch> {
 
   patches
 }
-
-// A phone is too cramped for the usual spots, and in a tall window a station's is on its tracks.
-fn is_cramped(lens: Lens) -> Bool { lens.is_tall or lens.scale < 4 }
 
 // A name usually goes above or below its place, whichever is farther from the walkways.
 pub fn name_position(layout: Layout, site: Site) -> Vec2 {

@@ -79,8 +79,8 @@ fn expect_panels_in_their_room(town: Visit) {
     for height in [280, 359, 360, 500, 501, 900] {
       sized = town.resize(width, height)
       (room, bottom) = (panels_in(sized.lens.window), F32(height))
-      expect_within(sized, boxes(sized, "header, header p, .equation > *"), 0, room.x)
-      expect_within(sized, boxes(sized, "footer, footer p"), bottom - room.y, bottom)
+      expect_within(sized, boxes(sized, "header, header p, .equation > *"), 0, room.top)
+      expect_within(sized, boxes(sized, "footer, footer p"), bottom - room.bottom, bottom)
     }
   }
 }

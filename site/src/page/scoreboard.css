@@ -1,4 +1,4 @@
-/* The panel and its shade have to keep to the room that lens.stet leaves for them. */
+/* The panel and its shade have to keep to the room that lens.stet leaves for them. Names in backticks are its layouts, and the rules for `sideways` are in style.css. */
 header { position: fixed; inset: 0 0 auto; z-index: 1; display: grid; grid-template-columns: minmax(max-content, 1fr) auto minmax(min-content, 1fr); gap: 4px 16px; align-content: start; align-items: center; min-height: 92px; padding: 12px 22px 0; background: linear-gradient(#070813f2 64%, transparent); pointer-events: none; }
 h1 { margin: 0; font: 500 24px/1.2 Georgia, "Times New Roman", serif; }
 p { margin: 0; }
@@ -41,6 +41,7 @@ progress { width: 190px; height: 4px; --primary: var(--gold); }
   progress { width: 130px; }
 }
 
+/* `stacked`, unless the window is `sideways`, whose rules go on top of these. */
 @media (max-width: 720px) {
   header { grid-template-columns: minmax(0, 1fr); padding: 8px 12px 16px; }
   h1 { font-size: 18px; text-align: center; }
@@ -53,24 +54,4 @@ progress { width: 190px; height: 4px; --primary: var(--gold); }
 @media (max-width: 359px) {
   .towns :global([role="tablist"]) { gap: 0 7px; }
   .towns :global([role="tab"]) { font-size: 12px; }
-}
-
-/* A phone that's held sideways has room for two low rows, and none for the title. */
-@media (min-width: 560px) and (max-width: 720px) and (orientation: landscape),
-  (min-width: 721px) and (max-width: 839px) and (max-height: 500px),
-  (min-width: 721px) and (max-height: 359px) {
-  header { grid-template-columns: max-content minmax(0, 1fr); gap: 0 8px; min-height: 50px; padding: 1px 8px 0; background: linear-gradient(#070813f2 80%, transparent); }
-  h1 { position: absolute; clip-path: inset(50%); }
-  .towns :global([role="tablist"]) { gap: 0 10px; }
-  .towns :global([role="tab"]) { height: 24px; }
-  .attendance { display: grid; gap: 0; justify-content: end; text-align: right; }
-  .attendance, .caption { font-size: 11px; line-height: 12px; }
-  progress { display: none; }
-
-  .sum { grid-area: 2 / 1 / auto / -1; display: flex; gap: 10px; align-items: center; justify-content: center; min-height: 24px; }
-  .sum .caption { flex: 1 1 0; min-width: 130px; max-width: max-content; }
-  .equation { font-size: 13px; }
-  .equation.long { gap: 0 0.05em; }
-  .equation strong { font-size: 22px; line-height: 1; }
-  .goal, .ties, .flow-rate { display: inline-block; margin-left: 4px; padding: 0 5px; line-height: 10px; }
 }

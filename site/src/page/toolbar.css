@@ -1,4 +1,4 @@
-/* The panel and its shade have to keep to the room that lens.stet leaves for them. */
+/* The panel and its shade have to keep to the room that lens.stet leaves for them. Names in backticks are its layouts, and the rules for `sideways` are in style.css. */
 footer { position: fixed; inset: auto 0 0; display: grid; grid-template-columns: auto 1fr auto auto; gap: 6px; align-content: end; align-items: center; min-height: 84px; padding: 0 22px 14px; background: linear-gradient(transparent, #070813f2 28px); pointer-events: none; }
 p { margin: 0; }
 
@@ -22,7 +22,7 @@ p { margin: 0; }
 .find { border: 1px solid var(--hunt); background: #0b0d1c; color: var(--hunt); white-space: nowrap; pointer-events: auto; }
 .find[aria-pressed="true"] { background: var(--hunt); color: #03141d; }
 
-/* The remark is in a narrow column here, and may take three lines. */
+/* `long_remark`: the remark is in a narrow column here, and may take three lines. */
 @media (min-width: 1001px) and (max-width: 1399px) and (min-height: 501px) {
   footer { min-height: 108px; }
 }
@@ -35,6 +35,7 @@ p { margin: 0; }
   .buttons { gap: 2px; }
 }
 
+/* A `low` window has no room for the hint, and nor has one of 900 wide or less. */
 @media (max-width: 900px), (max-height: 500px) {
   .hint { display: none; }
 }
@@ -45,6 +46,7 @@ p { margin: 0; }
   .words { grid-column: 1 / -1; order: -1; margin: 0; }
 }
 
+/* `stacked`, unless the window is `sideways`, whose rules go on top of these. */
 @media (max-width: 720px) {
   footer { grid-template-columns: minmax(0, 1fr) auto; gap: 4px 10px; padding: 20px 8px 8px; }
   .budget { display: flex; gap: 10px; align-items: center; justify-content: center; }
@@ -56,17 +58,4 @@ p { margin: 0; }
 
 @media (max-width: 480px) {
   .show-me { min-width: 5.4em; padding-inline: 4px; font-size: 13px; }
-}
-
-/* A phone that's held sideways has room for the buttons, and two close lines of remark. */
-@media (min-width: 560px) and (max-width: 720px) and (orientation: landscape),
-  (min-width: 721px) and (max-width: 839px) and (max-height: 500px),
-  (min-width: 721px) and (max-height: 359px) {
-  footer { grid-template-columns: minmax(150px, 1fr) auto auto; gap: 0 4px; min-height: 70px; padding: 0 8px 2px; background: linear-gradient(transparent, #070813f2 14px); }
-  .words { grid-column: 1 / -1; order: -1; align-content: center; min-height: 20px; margin: 0; }
-  .remark { font-size: 12px; line-height: 1; }
-  .budget { display: block; min-width: 0; font-size: 12px; }
-  .find { height: 32px; }
-  .show-me { min-width: 5.4em; padding-inline: 8px; font-size: 13px; }
-  .buttons { grid-column: auto; }
 }
