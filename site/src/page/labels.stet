@@ -1,5 +1,5 @@
 // The words and numbers that lie over the town. All but the tags are buttons, for the sake of the
-// keyboard. The pointer goes straight through them, and pointer.stet works out what it's on.
+// keyboard. The pointer goes straight through them, and target.stet works out what it's on.
 import ../layout { Patch }
 import ../name_layout { name_position }
 import ../tags { Tag }

@@ -5,7 +5,7 @@ import graph
 import ./crowd { Crowd }
 import ./flow { Flow }
 import ./network { Network, Walkway, max_width }
-import ./ways { which_are_cut_off, has_way }
+import ./ways { has_way, which_are_cut_off }
 
 // Trains keep this many fans waiting at each station.
 const station_room = 520
