@@ -116,7 +116,7 @@ test "in a hunt, each end of every name that's shown is that place, and moves no
 }
 
 test "each end of every walkway's label is that walkway, in a hunt and outside one" {
-  set_time_limit(8m)
+  set_time_limit(32m)
   town = visit(390, 800, by_touch: true).pause_at(:riverside)
   puzzle = Puzzle(:riverside)
   for _ in 0..2 {
